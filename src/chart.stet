@@ -1,0 +1,101 @@
+// The sea chart, which both travelers know: its ports, its lanes, and the routes that tickets buy.
+
+// `x` and `y` place a port on a sheet that's 100 wide and 12 high. Each title begins with a
+// different letter, which is the port's key.
+pub table Port | title: Str | x: Int | y: Int {
+  alder        | "Alder"    | 3      | 3
+  brine        | "Brine"    | 5      | 9
+  corra        | "Corra"    | 24     | 0
+  dunlin       | "Dunlin"   | 28     | 6
+  elver        | "Elver"    | 25     | 12
+  fulmar       | "Fulmar"   | 52     | 1
+  gannet       | "Gannet"   | 50     | 6
+  haven        | "Haven"    | 48     | 11
+  isola        | "Isola"    | 75     | 0
+  jasper       | "Jasper"   | 72     | 6
+  kestrel      | "Kestrel"  | 76     | 12
+  lorne        | "Lorne"    | 95     | 3
+  marram       | "Marram"   | 97     | 9
+}
+
+// A shipping line. A ticket names a line, and is good for one trip on any of that line's lanes.
+pub table Line | title: Str | suit: Str {
+  coral        | "Coral"    | "♦"
+  jade         | "Jade"     | "♣"
+  amber        | "Amber"    | "●"
+}
+
+pub type LaneDays = Int where 1 <= it <= 3
+pub data Lane { from: Port, to: Port, line: Line, days: LaneDays }
+
+// Ships sail each of these in both directions.
+pub const lanes: List<Lane> = [
+  Lane { from: :alder, to: :brine, line: :amber, days: 1 },
+  Lane { from: :alder, to: :corra, line: :coral, days: 2 },
+  Lane { from: :alder, to: :dunlin, line: :jade, days: 2 },
+  Lane { from: :brine, to: :dunlin, line: :coral, days: 2 },
+  Lane { from: :brine, to: :elver, line: :jade, days: 2 },
+  Lane { from: :corra, to: :dunlin, line: :amber, days: 1 },
+  Lane { from: :corra, to: :fulmar, line: :jade, days: 2 },
+  Lane { from: :dunlin, to: :gannet, line: :amber, days: 2 },
+  Lane { from: :dunlin, to: :haven, line: :jade, days: 3 },
+  Lane { from: :elver, to: :haven, line: :coral, days: 2 },
+  Lane { from: :fulmar, to: :gannet, line: :coral, days: 1 },
+  Lane { from: :fulmar, to: :isola, line: :amber, days: 2 },
+  Lane { from: :fulmar, to: :jasper, line: :coral, days: 3 },
+  Lane { from: :gannet, to: :haven, line: :amber, days: 1 },
+  Lane { from: :gannet, to: :jasper, line: :jade, days: 2 },
+  Lane { from: :haven, to: :kestrel, line: :coral, days: 2 },
+  Lane { from: :isola, to: :lorne, line: :coral, days: 2 },
+  Lane { from: :jasper, to: :kestrel, line: :jade, days: 1 },
+  Lane { from: :jasper, to: :lorne, line: :amber, days: 2 },
+  Lane { from: :jasper, to: :marram, line: :coral, days: 2 },
+  Lane { from: :kestrel, to: :marram, line: :amber, days: 2 },
+  Lane { from: :lorne, to: :marram, line: :jade, days: 1 },
+]
+
+// Returns the lanes that touch a port, each turned so that it leads away.
+pub fn lanes_from(port: Port) -> List<Lane> {
+  lanes.filter(lane => lane.from == port)
+    + lanes.filter(lane => lane.to == port).map(lane => Lane { ..lane, from: port, to: lane.from })
+}
+
+pub data Route { legs: List<Lane> = [] }
+
+pub fn Route.days(self) -> Int { @legs.sum(leg => Int(leg.days)) }
+
+// Of two routes that take as long, the one that spends fewer tickets is better.
+fn Route.cost(self) -> (Int, Int) { (@days(), @legs.size) }
+
+// Returns the quickest route that these tickets pay for. It has no legs if `from` is `to`.
+pub fn quickest_route(from: Port, to: Port, tickets: [Line]) -> Route? {
+  if from == to { return Route {} }
+
+  var routes = List<Route>()
+  for lane in lanes_from(from) {
+    spent = tickets.find(lane.line) else continue
+    rest = quickest_route(lane.to, to, tickets[..spent] + tickets[spent + 1..]) else continue
+    routes.push(Route { legs: [lane] + rest.legs })
+  }
+
+  routes.min_by(route => route.cost())
+}
+
+// Returns how many days apart two ports are, for someone who has every ticket.
+pub fn distance(from: Port, to: Port) -> Int { distances[Int(from)][Int(to)] }
+
+const distances: List<List<Int>> = Port.all.map(port => distances_from(port))
+
+fn distances_from(start: Port) -> List<Int> {
+  longer_than_any_route = Route { legs: lanes }.days()
+  var days = Port.all.map(port => if port == start { 0 } else { longer_than_any_route })
+  for _ in Port.all {
+    for port in Port.all {
+      for lane in lanes_from(port) {
+        days[Int(lane.to)] = min(days[Int(lane.to)], days[Int(port)] + lane.days)
+      }
+    }
+  }
+
+  days
+}
