@@ -1,0 +1,49 @@
+// The post, which carries each letter to the port on its envelope and holds it there.
+import ./chart { Port }
+import ./letters { Day, Letter, Who }
+
+// Mail boats cover three days of sailing in one.
+const mail_speed = 3
+
+// The days that fog adds to a letter's trip. Its writer isn't told.
+pub type Fog = Int where 0 <= it <= 2
+
+// Returns how long a letter takes in clear weather. Even one that stays in port takes a day.
+pub fn mail_days(from: Port, to: Port) -> Int {
+  claim result >= 1
+
+  max(chart.distance(from, to).ceil_div(mail_speed), 1)
+}
+
+// A letter that has been mailed and not yet collected. It's at sea until the day that it `lands`.
+pub data Envelope { letter: Letter, lands: Int }
+
+pub type Post { pub readonly envelopes: List<Envelope> = [] }
+  // No letter lands on the day that it's written.
+  claim every envelope in @envelopes { envelope.lands > envelope.letter.written }
+
+pub fn Post.new() -> Post { Post {} }
+
+pub fn Post.mail(edit self, letter: Letter, fog: Fog) {
+  claim @envelopes.map(each => each.letter) == (old @envelopes).map(each => each.letter) + [letter]
+
+  lands = letter.written + mail_days(letter.from, letter.to) + fog
+  @envelopes.push(Envelope { letter, lands })
+}
+
+pub fn Envelope.is_waiting_for(self, reader: Who, port: Port, today: Day) -> Bool {
+  @letter.writer == reader.other() and @letter.to == port and @lands <= today
+}
+
+// Hands over all that's waiting at this port for this reader, and keeps the rest.
+pub fn Post.collect(edit self, reader: Who, port: Port, today: Day) -> List<Letter> {
+  claim every letter in result {
+    letter.writer != reader and letter.to == port and letter.written < today
+  }
+
+  claim result.size + @envelopes.size == (old @envelopes).size
+
+  waiting = @envelopes.filter(envelope => envelope.is_waiting_for(reader, port, today))
+  @envelopes.retain(envelope => not envelope.is_waiting_for(reader, port, today))
+  waiting.map(envelope => envelope.letter)
+}
