@@ -1,0 +1,138 @@
+// One traveler's hand, position and letters, which is all that the traveler knows.
+import ./chart { Lane, Line, Port, Route }
+import ./letters { Card, Day, Letter, Meeting, Plan, Who }
+
+pub const writing_case: List<Card> = [:promise, :promise, :promise, :ask, :ask, :cancel, :cancel]
+
+// The days that a storm adds to a voyage. Its passenger finds out on leaving port.
+pub type Storm = Int where 0 <= it <= 2
+
+pub data Voyage { lane: Lane, left: Day, storm: Storm }
+
+pub fn Voyage.lands(self) -> Int { @left + @lane.days + @storm }
+
+pub type Place = ashore(Port) | at_sea(Voyage)
+
+// A letter before it's dated, signed and postmarked.
+pub data Draft { card: Card, meeting: Meeting, to: Port }
+
+// What a traveler makes of their letters: the plan, and where a letter should find the other one.
+pub data Belief { plan: Plan, address: Port }
+
+pub table Refusal   | message: Str {
+  at_sea            | "That will have to wait until you land."
+  no_ticket         | "You have no ticket for that trip."
+  no_card           | "You have none of those cards left."
+  written_today     | "You can mail only one letter a day."
+  too_soon          | "A meeting has to be on a later day."
+  nothing_to_cancel | "There's no meeting to call off."
+}
+
+pub type Traveler {
+  pub readonly who: Who,
+  pub readonly sweethearts_home: Port,
+  pub readonly place: Place,
+  pub readonly tickets: List<Line>,
+  pub readonly cards: List<Card> = writing_case,
+  pub readonly sent: List<Letter> = [],
+  pub readonly received: List<Letter> = [],
+}
+
+pub fn Traveler.new(who: Who, home: Port, sweethearts_home: Port, tickets: [Line]) -> Traveler {
+  Traveler { who, sweethearts_home, place: :ashore(home), tickets: copy tickets }
+}
+
+pub fn Traveler.port(self) -> Port? {
+  if @place is :ashore(port) { port } else { none }
+}
+
+pub fn Traveler.letters(self) -> List<Letter> { @sent + @received }
+
+pub fn Traveler.plan(self) -> Plan { letters.current_plan(@letters()) }
+
+// Returns the sweetheart's most recently written letter, of those that have been collected.
+pub fn Traveler.latest_news(self) -> Letter? { @received.max_by(letter => letter.recency()) }
+
+pub fn Traveler.belief(self) -> Belief {
+  address = @latest_news().map(letter => letter.reply_port()) else @sweethearts_home
+  Belief { plan: @plan(), address }
+}
+
+// Returns the quickest route from this port, or from the next one if the traveler is at sea.
+pub fn Traveler.route_to(self, port: Port) -> Route? {
+  start = match @place {
+    :ashore(here) => here
+    :at_sea(voyage) => voyage.lane.to
+  }
+
+  chart.quickest_route(start, port, @tickets)
+}
+
+// Returns the first day that the tickets in hand could reach a port, if no more storms come.
+pub fn Traveler.arrival(self, port: Port, today: Day) -> Int? {
+  start = match @place {
+    :ashore(_) => today
+    :at_sea(voyage) => voyage.lands()
+  }
+
+  @route_to(port).map(route => start + route.days())
+}
+
+pub fn Traveler.can_keep(self, meeting: Meeting, today: Day) -> Bool {
+  @arrival(meeting.port, today) is some(day) and day <= meeting.day
+}
+
+// Returns the reason that this card can't be played today, if there is one.
+pub fn Traveler.card_refusal(self, card: Card, today: Day) -> Refusal? {
+  if @place is :at_sea(_) { return :at_sea }
+  if @sent.any(letter => letter.written == today) { return :written_today }
+  if not @cards.has(card) { return :no_card }
+  if card is :cancel and @plan() is not :standing(_) { return :nothing_to_cancel }
+  none
+}
+
+// Nothing stops a traveler from promising more than their tickets allow.
+pub fn Traveler.write(edit self, draft: Draft, today: Day) -> Letter {
+  claim if fails { identical(self, old self) }
+  claim if succeeds { @place == :ashore(result.from) and result.written == today }
+  claim if succeeds {
+    every letter in old @sent { letter.written != today }
+  }
+
+  claim if succeeds { is_permutation(@cards + [result.card], old @cards) }
+
+  if @card_refusal(draft.card, today) is some(refusal) { fail refusal }
+  if draft.card is not :cancel and draft.meeting.day <= today { fail Refusal.too_soon }
+  from = @port() else panic("a traveler at sea was allowed to write")
+  _ = @cards.remove(@cards.find(draft.card) else panic("a card that isn't held was allowed"))
+
+  Draft { card, meeting, to } = draft
+  letter = Letter { writer: @who, written: today, card, meeting, from, to }
+  @sent.push(letter)
+  letter
+}
+
+// Sails for a neighboring port.
+pub fn Traveler.board(edit self, to: Port, today: Day, storm: Storm) {
+  claim if fails { identical(self, old self) }
+  claim if succeeds {
+    @place is :at_sea(voyage)
+      and old @place == :ashore(voyage.lane.from)
+      and voyage.lane.to == to
+      and is_permutation(@tickets + [voyage.lane.line], old @tickets)
+  }
+
+  here = @port() else fail Refusal.at_sea
+  lane = chart.lanes_from(here).first_where(lane => lane.to == to) else fail Refusal.no_ticket
+  ticket = @tickets.find(lane.line) else fail Refusal.no_ticket
+  _ = @tickets.remove(ticket)
+  @place = :at_sea(Voyage { lane, left: today, storm })
+}
+
+pub fn Traveler.land_if_due(edit self, today: Day) {
+  if @place is :at_sea(voyage) and voyage.lands() <= today { @place = :ashore(voyage.lane.to) }
+}
+
+pub fn Traveler.draw_ticket(edit self, line: Line) { @tickets.push(line) }
+
+pub fn Traveler.receive(edit self, collected: [Letter]) { @received.extend(collected) }

@@ -1,0 +1,54 @@
+import ./samples { letter_by }
+
+fn at_alder() -> Traveler { Traveler.new(:you, :alder, :lorne, [:jade, :amber]) }
+
+fn draft_for(card: Card, day: Day) -> Draft {
+  Draft { card, meeting: Meeting { port: :gannet, day }, to: :lorne }
+}
+
+test "a voyage spends a ticket, and a storm makes it longer" {
+  var you = at_alder()
+  you.board(:dunlin, 1, 1)
+  expect you.tickets == [:amber] and you.arrival(:gannet, 1) == 6
+  you.land_if_due(3)
+  expect you.port() is none
+  you.land_if_due(4)
+  expect you.port() == :dunlin
+}
+
+test "a ship needs a lane, and a ticket for its line" {
+  var you = at_alder()
+  expect you.board(each(Port.corra, Port.gannet, Port.alder), 1, 0) fails :no_ticket
+}
+
+test "nobody boards or writes at sea" {
+  var you = at_alder()
+  you.board(:dunlin, 1, 0)
+  expect you.board(:gannet, 2, 0) fails :at_sea
+  expect you.write(draft_for(:ask, 9), 2) fails :at_sea
+}
+
+test "a meeting can be kept if the tickets get there by its day" {
+  expect at_alder().can_keep(Meeting { port: :gannet, day: 5 }, 1)
+  expect not at_alder().can_keep(Meeting { port: :gannet, day: 4 }, 1)
+  expect not at_alder().can_keep(Meeting { port: :haven, day: 20 }, 1)
+}
+
+test "a letter spends a card, and there's one a day" {
+  var you = at_alder()
+  expect you.write(draft_for(:cancel, 9), 1) fails :nothing_to_cancel
+  expect you.write(draft_for(:ask, 1), 1) fails :too_soon
+  expect you.write(draft_for(:ask, 9), 1) == letter_by(:you, 1, :ask, :gannet, 9)
+  expect you.write(draft_for(:promise, 9), 1) fails :written_today
+  _ = you.write(draft_for(:ask, 9), 2)
+  expect you.write(draft_for(:ask, 9), 3) fails :no_card
+}
+
+test "a late letter with old news doesn't change what a traveler believes" {
+  var you = at_alder()
+  expect you.belief() == Belief { plan: :unmade, address: :lorne }
+  newer = letter_by(:partner, 3, :promise, :haven, 9)
+  you.receive([newer])
+  you.receive([letter_by(:partner, 1, :promise, :fulmar, 9)])
+  expect you.belief() == Belief { plan: :standing(newer), address: :haven }
+}
