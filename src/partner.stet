@@ -1,0 +1,116 @@
+// The computer's player. It's given one Traveler and the date, and can't see the rest of the game.
+import ./chart { Port }
+import ./letters { Card, Day, Letter, Meeting, last_day }
+import ./post
+import ./traveler { Draft, Traveler }
+
+// The days that a proposal allows for storms and fog.
+const slack = 2
+
+// Returns the letter to mail today, if there's reason to write.
+pub fn next_letter(me: Traveler, today: Day) -> Draft? uses nothing {
+  // It never writes over the newest plan if it can keep it. At most it promises to come.
+  claim if me.plan() is :standing(plan) and me.can_keep(plan.meeting, today) {
+    if result is some(draft) { draft.card is :promise and draft.meeting == plan.meeting }
+  }
+
+  here = try me.port()
+  if today == last_day { return none }
+  :standing(plan) = me.plan() else return proposal(me, here, today)
+  if me.can_keep(plan.meeting, today) { return acceptance(me, plan, today) }
+  if plan.meeting.day <= today { return proposal(me, here, today) }
+  postponement(me, plan, today) else apology(me, plan, today) else proposal(me, here, today)
+}
+
+// Returns the neighboring port to sail for today, or none to stay.
+pub fn next_port(me: Traveler, today: Day) -> Port? uses nothing {
+  // It sails only for the most recently written plan that it knows of, and not if that's off.
+  claim if result is some(port) {
+    me.plan() is :standing(plan)
+      and me.route_to(plan.meeting.port) is some(route)
+      and route.legs.size > 0
+      and route.legs[0].to == port
+  }
+
+  // It doesn't dawdle in port when that plan is its sweetheart's, and it has the tickets.
+  claim if me.place is :ashore(_) and me.plan() is :standing(plan) and plan.writer != me.who {
+    if me.route_to(plan.meeting.port) is some(route) { (result is none) == route.legs.is_empty() }
+  }
+
+  if me.place is :at_sea(_) { return none }
+  :standing(plan) = me.plan() else return none
+  route = try me.route_to(plan.meeting.port)
+
+  // Having asked, it waits for the answer for as long as it safely can, and then goes in hope.
+  is_asking = plan.writer == me.who and plan.card is :ask
+  if is_asking and today + route.days() + 1 < plan.meeting.day { return none }
+  route.legs.first()?.to
+}
+
+fn can_play(me: Traveler, card: Card, today: Day) -> Bool { me.card_refusal(card, today) is none }
+
+// An ask is answered with a promise. A promise needs no answer.
+fn acceptance(me: Traveler, plan: Letter, today: Day) -> Draft? {
+  is_asked = plan.writer != me.who and plan.card is :ask and plan.meeting.day > today
+  if not is_asked or not can_play(me, :promise, today) { return none }
+  Draft { card: :promise, meeting: plan.meeting, to: me.belief().address }
+}
+
+// If the tickets reach the port but not in time, it promises the same port on a later day.
+fn postponement(me: Traveler, plan: Letter, today: Day) -> Draft? {
+  arrival = try me.arrival(plan.meeting.port, today)
+  if arrival > last_day or not can_play(me, :promise, today) { return none }
+  meeting = Meeting { port: plan.meeting.port, day: day_with_slack(arrival) }
+  Draft { card: :promise, meeting, to: me.belief().address }
+}
+
+fn apology(me: Traveler, plan: Letter, today: Day) -> Draft? {
+  if not can_play(me, :cancel, today) { return none }
+  Draft { card: :cancel, meeting: plan.meeting, to: me.belief().address }
+}
+
+fn proposal(me: Traveler, here: Port, today: Day) -> Draft? {
+  address = me.belief().address
+  choices = Port.all.filter(port => me.can_keep(Meeting { port, day: last_day }, today))
+  port = try choices.min_by(choice => drawbacks(me, choice, today))
+
+  // It's worth waiting for an answer only with tickets that could suit a different one.
+  has_alternative = choices.any(other => {
+    other != port and chart.distance(address, other) <= chart.distance(address, port)
+  })
+
+  preferred: [Card; 2] = if has_alternative { [:ask, :promise] } else { [:promise, :ask] }
+  card = try preferred.first_where(each_card => can_play(me, each_card, today))
+
+  mail_days = post.mail_days(here, address)
+  answer_days = if card is :ask { 2 * mail_days } else { 0 }
+  my_arrival = today + answer_days + sailing_days(me, port)
+  their_arrival = today + mail_days + chart.distance(address, port)
+  meeting = Meeting { port, day: day_with_slack(max(my_arrival, their_arrival)) }
+  Draft { card, meeting, to: address }
+}
+
+// Ranks a port that the tickets reach, and the least is the best. The first proposal splits the
+// distance. Later ones go as far as they can, since the sweetheart's tickets may be spent by then.
+fn drawbacks(me: Traveler, port: Port, today: Day) -> (Bool, Int, Int) {
+  mine = sailing_days(me, port)
+  theirs = chart.distance(me.belief().address, port)
+  if me.letters().is_empty() { return (false, max(mine, theirs), theirs) }
+  (has_fallen_through(me, port, today), theirs, mine)
+}
+
+// Whether the sweetheart has called off a meeting at this port, or never came to one proposed
+// there.
+fn has_fallen_through(me: Traveler, port: Port, today: Day) -> Bool {
+  me.received.any(letter => letter.card is :cancel and letter.meeting.port == port)
+    or me.sent.any(letter => {
+      letter.card is not :cancel and letter.meeting.port == port and letter.meeting.day < today
+    })
+}
+
+fn sailing_days(me: Traveler, port: Port) -> Int {
+  (me.route_to(port) else panic("a port that's out of reach was considered")).days()
+}
+
+// No meeting can be later than the last sailing, so one near it gets less slack.
+fn day_with_slack(arrival: Int) -> Day { min(arrival + slack, last_day) }

@@ -1,0 +1,95 @@
+import ./chart { Line }
+import ./samples { letter_by }
+
+// With these, Lorne is four days from Gannet, and Haven is out of reach.
+const tickets: List<Line> = [:amber, :jade, :jade]
+
+fn at_lorne(hand: [Line], received: [Letter]) -> Traveler {
+  var me = Traveler.new(:partner, :lorne, :alder, hand)
+  me.receive(received)
+  me
+}
+
+fn draft_for(card: Card, port: Port, day: Day, to: Port) -> Draft {
+  Draft { card, meeting: Meeting { port, day }, to }
+}
+
+test "with one good port, it promises and sets out" {
+  var me = at_lorne([:amber, :jade], [])
+  draft = next_letter(me, 1) else panic("it didn't write")
+  expect draft == draft_for(:promise, :gannet, 10, :alder)
+  _ = me.write(draft, 1)
+  expect next_port(me, 1) == :jasper
+}
+
+test "with a choice of ports, it asks, waits for the answer, and at last goes in hope" {
+  var me = at_lorne([:amber, :jade, :coral], [])
+  draft = next_letter(me, 1) else panic("it didn't write")
+  expect draft.card is :ask and draft.meeting.day == 13
+  _ = me.write(draft, 1)
+  expect next_letter(me, 7) is none and next_port(me, 7) is none
+  expect next_port(me, 8) is not none
+}
+
+test "it answers an ask with a promise, and keeps a promise without a word" {
+  asked = at_lorne(tickets, [letter_by(:you, 1, :ask, :gannet, 10)])
+  expect next_letter(asked, 4) == draft_for(:promise, :gannet, 10, :alder)
+  promised = at_lorne(tickets, [letter_by(:you, 1, :promise, :gannet, 10)])
+  expect next_letter(promised, 4) is none and next_port(promised, 4) == :jasper
+}
+
+test "it puts off a meeting that it would be late for" {
+  me = at_lorne(tickets, [letter_by(:you, 1, :promise, :gannet, 7)])
+  expect next_letter(me, 4) == draft_for(:promise, :gannet, 10, :gannet)
+}
+
+test "it cancels a meeting that's out of reach, stays put, and proposes another next day" {
+  var me = at_lorne(tickets, [letter_by(:you, 1, :promise, :haven, 12)])
+  expect next_letter(me, 4) == draft_for(:cancel, :haven, 12, :haven)
+  _ = me.write(draft_for(:cancel, :haven, 12, :haven), 4)
+  expect next_port(me, 4) is none
+  expect next_letter(me, 5) is some(draft) and draft.meeting.port == :gannet and draft.to == :haven
+}
+
+test "it doesn't go to a port that you've called off, or propose it again" {
+  me = at_lorne(tickets, [
+    letter_by(:you, 2, :cancel, :gannet, 12),
+    letter_by(:you, 1, :promise, :gannet, 12),
+  ])
+  expect next_port(me, 5) is none
+  expect next_letter(me, 5) is some(draft) and draft.meeting.port != :gannet
+}
+
+test "it sails for your later plan, even if the earlier one came last" {
+  older = letter_by(:you, 1, :promise, :jasper, 12)
+  newer = letter_by(:you, 2, :promise, :marram, 12)
+  expect next_port(at_lorne(tickets, [older]), 5) == :jasper
+  expect next_port(at_lorne(tickets, [older, newer]), 5) == :marram
+  expect next_port(at_lorne(tickets, [newer, older]), 5) == :marram
+}
+
+type Hand = List<Line> where it.size <= 6
+
+// Each draft is written on a day of its own.
+test "the order of arrival changes nothing, and its choices are legal" (
+  hand: Hand,
+  drafts: [Draft; 4],
+  today: Day,
+) {
+  received = List.filled_by(min(drafts.size, today - 1), index => {
+    Draft { card, meeting, to } = drafts[index]
+    Letter { writer: :you, written: index + 1, card, meeting, from: to, to: :lorne }
+  })
+
+  var me = at_lorne(hand, received)
+  reversed = at_lorne(hand, received.reversed())
+  expect next_letter(me, today) == next_letter(reversed, today)
+  expect next_port(me, today) == next_port(reversed, today)
+
+  if next_letter(me, today) is some(draft) {
+    expect draft.card is :cancel or me.can_keep(draft.meeting, today)
+    _ = me.write(draft, today)
+  }
+
+  if next_port(me, today) is some(port) { me.board(port, today, 0) }
+}
