@@ -1,8 +1,8 @@
 // What a letter says, and which plan a bundle of letters adds up to.
 import ./chart { Port }
 
-// The ships stop sailing after this day.
-pub const last_day = 20
+// The game is lost if the travelers are still apart on this morning.
+pub const last_day = 17
 
 pub type Day = Int where 1 <= it <= last_day
 pub type Who = you | partner

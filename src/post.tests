@@ -10,8 +10,8 @@ test "a letter can be collected once, by its reader, at its port, after it lands
   expect post.collect(:partner, :lorne, 3) == []
   expect post.collect(:partner, :marram, 4) == []
   expect post.collect(:you, :lorne, 4) == []
-  expect post.collect(:partner, :lorne, each(4, 20)) == [letter]
-  expect post.collect(:partner, :lorne, 20) == []
+  expect post.collect(:partner, :lorne, each(4, letters.last_day)) == [letter]
+  expect post.collect(:partner, :lorne, letters.last_day) == []
 }
 
 test "fog lets a later letter overtake an earlier one" {

@@ -31,7 +31,7 @@ test "nobody boards or writes at sea" {
 test "a meeting can be kept if the tickets get there by its day" {
   expect at_alder().can_keep(Meeting { port: :gannet, day: 5 }, 1)
   expect not at_alder().can_keep(Meeting { port: :gannet, day: 4 }, 1)
-  expect not at_alder().can_keep(Meeting { port: :haven, day: 20 }, 1)
+  expect not at_alder().can_keep(Meeting { port: :haven, day: letters.last_day }, 1)
 }
 
 test "a letter spends a card, and there's one a day" {

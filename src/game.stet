@@ -1,0 +1,133 @@
+// The whole game, which only the ending may look at: both travelers, the post and the days gone by.
+import ./chart { Port }
+import ./letters { Day, Who, last_day }
+import ./luck
+import ./partner
+import ./post { Envelope, Post }
+import ./traveler { Draft, Traveler }
+
+pub type Ending = met(Port) | missed
+
+// How things stood on the evening of one day, once its letters were mailed and its ships boarded.
+pub data Page { day: Day, you: Traveler, partner: Traveler, envelopes: List<Envelope> }
+
+pub fn Page.traveler(self, who: Who) -> read Traveler {
+  if who is :you { @you } else { @partner }
+}
+
+pub type Game {
+  pub readonly seed: u32,
+  pub readonly today: Day = 1,
+  pub readonly you: Traveler,
+  partner: Traveler,
+  post: Post,
+  pages: List<Page> = [],
+}
+  claim @you.who is :you and @partner.who is :partner
+  claim @pages.size == @today - 1
+
+// Whether this envelope is for this traveler, and both have reached the same port.
+spec fn are_together(envelope: Envelope, reader: Traveler, today: Int) -> Bool {
+  envelope.letter.writer != reader.who
+    and envelope.lands <= today
+    and reader.place == :ashore(envelope.letter.to)
+}
+
+// Overnight, a traveler gains all the letters that they're together with, and no others.
+spec fn is_delivered(envelopes: [Envelope], before: Traveler, after: Traveler, today: Int) -> Bool {
+  (every letter in after.received {
+    before.received.has(letter) or any envelope in envelopes {
+      envelope.letter == letter and are_together(envelope, after, today)
+    }
+  })
+    and every envelope in envelopes {
+      if are_together(envelope, after, today) { after.received.has(envelope.letter) }
+    }
+}
+
+pub fn Game.new(seed: u32) -> Game {
+  claim result.you.received.is_empty() and result.partner.received.is_empty()
+
+  (you, partner) = luck.deal(seed)
+  Game { seed, you, partner, post: Post.new() }
+}
+
+pub fn Game.ending(self) -> Ending? {
+  if @you.port() is some(port) and @partner.port() == port { return :met(port) }
+  if @today == last_day { :missed } else { none }
+}
+
+// Returns a page for each day, but only once the game has ended.
+pub fn Game.story(self) -> List<Page>? {
+  if @ending() is none { none } else { @pages + [@page()] }
+}
+
+fn Game.page(self) -> Page {
+  Page { day: @today, you: @you, partner: @partner, envelopes: @post.envelopes }
+}
+
+// Mails one of your letters, which takes no time.
+pub fn Game.mail(edit self, draft: Draft) {
+  require @ending() is none
+  claim @you.received == old @you.received and identical(@partner, old @partner)
+
+  letter = @you.write(draft, @today)
+  @post.mail(letter, luck.fortune(@seed, :you, @today).fog)
+}
+
+// Sails for a neighboring port, or with none stays put or sails on. Then the next day begins.
+pub fn Game.end_day(edit self, sails_to: Port?) {
+  require @ending() is none
+  claim if fails { identical(self, old self) }
+  claim if succeeds {
+    evening = @pages[@pages.size - 1].envelopes
+    is_delivered(evening, old @you, @you, @today)
+      and is_delivered(evening, old @partner, @partner, @today)
+  }
+
+  // Any other letter stays in the post.
+  claim if succeeds {
+    every envelope in @pages[@pages.size - 1].envelopes {
+      @post.envelopes.has(envelope)
+        or are_together(envelope, @you, @today)
+        or are_together(envelope, @partner, @today)
+    }
+  }
+
+  if sails_to is some(port) {
+    @you.board(port, @today, luck.fortune(@seed, :you, @today).storm)
+  }
+
+  play_partner(edit @partner, edit @post, @today, luck.fortune(@seed, :partner, @today))
+  @pages.push(@page())
+
+  @today += 1
+  wake(edit @you, edit @post, @today, luck.fortune(@seed, :you, @today))
+  wake(edit @partner, edit @post, @today, luck.fortune(@seed, :partner, @today))
+}
+
+fn play_partner(edit me: Traveler, edit mail: Post, today: Day, fortune: luck.Fortune) {
+  claim me.who == old me.who and me.received == old me.received
+
+  if partner.next_letter(me, today) is some(draft) {
+    letter = me.write(draft, today) catch e { panic("the partner's letter was refused: {e}") }
+    mail.mail(letter, fortune.fog)
+  }
+
+  if partner.next_port(me, today) is some(port) {
+    me.board(port, today, fortune.storm) catch e { panic("the partner couldn't board: {e}") }
+  }
+}
+
+fn wake(edit me: Traveler, edit mail: Post, today: Day, fortune: luck.Fortune) {
+  claim me.who == old me.who
+  claim is_delivered(old mail.envelopes, old me, me, today)
+  claim every envelope in mail.envelopes { (old mail.envelopes).has(envelope) }
+  claim every envelope in old mail.envelopes {
+    mail.envelopes.has(envelope) or are_together(envelope, me, today)
+  }
+
+  me.land_if_due(today)
+  if fortune.ticket is some(line) { me.draw_ticket(line) }
+  if me.port() is some(port) { me.receive(mail.collect(me.who, port, today)) }
+}

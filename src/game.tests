@@ -1,0 +1,104 @@
+import ./letters { Letter }
+
+// What you try on one day. `lane` picks among the lanes out of your port.
+data Move { draft: Draft?, lane: u8? }
+
+// Plays these moves, skipping any that's refused, and then waits for the game to end.
+fn play(take start: Game, moves: [Move]) -> List<Page> {
+  var game = start
+  while game.ending() is none {
+    expect game.story() is none
+    move = moves.get(game.today - 1) else Move { draft: none, lane: none }
+    if move.draft is some(draft) {
+      game.mail(draft) catch _ {}
+    }
+
+    game.end_day(neighbor(game.you, move.lane)) catch _ { game.end_day(none) }
+  }
+
+  game.story() else panic("a game that has ended has no story")
+}
+
+fn neighbor(you: Traveler, lane: u8?) -> Port? {
+  lanes = chart.lanes_from(try you.port())
+  lanes[(try lane) % lanes.size].to
+}
+
+// A page is written after the ships are boarded, so this looks back to the morning.
+fn morning_port(page: Page, who: Who) -> Port? {
+  match page.traveler(who).place {
+    :ashore(port) => port
+    :at_sea(voyage) => if voyage.left == page.day { voyage.lane.from } else { none }
+  }
+}
+
+test "the game ends on the first day in one port, or else on the last day" (
+  seed: u32,
+  moves: [Move],
+) {
+  story = play(Game.new(seed), moves)
+  for index, page in story {
+    is_met = morning_port(page, :you) is some(port) and morning_port(page, :partner) == port
+    expect page.day == index + 1
+    expect (index == story.size - 1) == (is_met or page.day == last_day)
+  }
+}
+
+test "each letter is in the post, or was read at its port after its trip" (
+  seed: u32,
+  moves: [Move],
+) {
+  var read_before = List<Letter>()
+  for page in play(Game.new(seed), moves) {
+    read_by_now = page.you.received + page.partner.received
+    found = read_by_now + page.envelopes.map(envelope => envelope.letter)
+    sent = page.you.sent + page.partner.sent
+    expect found.size == sent.size and sent.all(letter => found.has(letter))
+
+    for letter in read_by_now.filter(letter => not read_before.has(letter)) {
+      expect morning_port(page, letter.writer.other()) == letter.to
+      expect 3 * (page.day - letter.written) >= chart.distance(letter.from, letter.to)
+    }
+
+    read_before = read_by_now
+  }
+}
+
+type Hand = List<chart.Line> where it.size <= 4
+
+test "your tickets, travels and unread letters don't change what your partner does" (
+  seed: u32,
+  hand: Hand,
+  moves: [Move],
+) {
+  dealt = Game.new(seed)
+  you = Traveler.new(:you, dealt.partner.sweethearts_home, dealt.you.sweethearts_home, hand)
+  quiet = play(dealt, [])
+  busy = play(Game { ..dealt, you }, moves)
+
+  // The last page is left out, since nobody moves on the day that the game ends.
+  for index in 0..min(quiet.size, busy.size) - 1 {
+    if not busy[index].partner.received.is_empty() { return }
+    expect busy[index].partner == quiet[index].partner
+  }
+}
+
+test "your partner turns to your plan on the day that it reads it, and you meet there" {
+  var game = Game {
+    seed: 1,
+    you: Traveler.new(:you, :alder, :lorne, [:jade, :jade]),
+    partner: Traveler.new(:partner, :lorne, :alder, [:amber, :jade, :coral]),
+    post: Post.new(),
+  }
+
+  game.mail(Draft {
+    card: :promise,
+    meeting: letters.Meeting { port: :haven, day: 15 },
+    to: :lorne,
+  })
+
+  while game.partner.received.is_empty() { game.end_day(none) }
+  expect game.today >= 4 and game.partner.port() == :lorne
+  while game.ending() is none { game.end_day(partner.next_port(game.you, game.today)) }
+  expect game.ending() == :met(:haven)
+}
