@@ -1,0 +1,39 @@
+import ./samples { letter_by }
+import ./traveler { Voyage }
+
+fn whole_chart(size: (Int, Int)) -> Frame {
+  var frame = Frame.new(size)
+  draw_sea(edit frame)
+  for lane in chart.lanes { draw_lane(edit frame, lane, :dotted, Style {}) }
+  for lane in chart.lanes { draw_fare(edit frame, lane) }
+  draw_ports(edit frame, none)
+  frame
+}
+
+test "no name or fare hides another" {
+  text = whole_chart((each(80, 81, 120, 250), each(13..30))).text()
+  expect Port.all.all(port => text.count(port.title) == 1)
+  for lane in chart.lanes {
+    alike = chart.lanes.count(other => other.line == lane.line and other.days == lane.days)
+    expect text.count("{lane.line.suit}{lane.days}") == alike
+  }
+}
+
+test "a narrow chart has initials" {
+  text = whole_chart((38, 11)).text()
+  expect Port.all.all(port => text.count(port.title[..1]) == 1 and not text.contains(port.title))
+}
+
+test "a traveler and their beliefs are marked beside the ports" {
+  var frame = whole_chart((80, 13))
+  plan = letter_by(:partner, 1, :promise, :haven, 9)
+  draw_belief(edit frame, :you, Belief { plan: :standing(plan), address: :marram })
+  draw_traveler(edit frame, :you, :ashore(:alder), 1)
+  expect ["@Alder", "Haven♥", "Marram?"].all(mark => frame.text().contains(mark))
+}
+
+test "a ship that's under way is drawn clear of its port" {
+  var frame = whole_chart((80, 13))
+  draw_traveler(edit frame, :you, :at_sea(Voyage { lane: chart.lanes[1], left: 1, storm: 0 }), 2)
+  expect frame.text().count("@") == 1 and not frame.text().contains("@Alder")
+}
