@@ -4,7 +4,11 @@ import ./game { Game }
 import ./traveler { Refusal }
 
 // Each mode has its own keys.
-pub type Mode = sailing(course: Port?) | ended
+pub type Mode =
+  | sailing(course: Port?)
+  | reading(index: Size)  // The index is a position among the letters that you've received.
+  | postbag
+  | ended
 
 pub type App {
   pub readonly game: Game,
@@ -27,11 +31,19 @@ pub fn App.sail_toward(edit self, port: Port) {
 }
 
 pub fn App.end_day(edit self, sails_to: Port?, course: Port?) {
+  first_unread = @game.you.received.size
   @game.end_day(sails_to)
   has_arrived = @game.you.port() == course
   @mode = if @game.ending() is not none {
     :ended
+  } else if first_unread < @game.you.received.size {
+    :reading(first_unread)
   } else {
     :sailing(if has_arrived { none } else { course })
   }
+}
+
+// Opens the letter at `index`, or goes back to the chart if they've all been read.
+pub fn App.read_from(edit self, index: Size) {
+  @mode = if index < @game.you.received.size { :reading(index) } else { :sailing(none) }
 }

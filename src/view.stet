@@ -4,6 +4,7 @@ import extra/tui { Style }
 import ./app { App }
 import ./board
 import ./chart { Port }
+import ./mail
 import ./traveler { Refusal }
 import ./words
 
@@ -12,6 +13,7 @@ const min_rows = 24
 
 // The rows between your hand and the list of keys.
 const desk_rows = 6
+const recent_letters = 3
 
 // This runs again after every key, so change the state only inside a handler.
 pub fn show(edit app: App) {
@@ -39,6 +41,8 @@ pub fn show(edit app: App) {
 fn show_mode(edit app: App) {
   match copy app.mode {
     :sailing(course) => sailing(edit app, course)
+    :reading(index) => reading(edit app, index)
+    :postbag => postbag(edit app)
     :ended =>
       ui.text(if app.game.ending() is some(:met(_)) { "You met!" } else { "You never met." })
   }
@@ -60,6 +64,8 @@ fn sailing(edit app: App, course: Port?) {
   (you, today) = (app.game.you, app.game.today)
   board.show(you, today, course)
   desk(() => {
+    mail.show_plan(you, today)
+    mail.show_list(you, recent_letters)
     ui.spacer()
     ui.label(words.whereabouts(you), style: Style { bold: true })
     ui.label(match course {
@@ -81,4 +87,26 @@ fn sailing(edit app: App, course: Port?) {
   if ui.is_pressed(:char(' '), help: if is_ashore { "wait a day" } else { "sail on" }) {
     app.end_day(none, course)
   }
+
+  if ui.is_pressed(:char('r'), help: "letters") { app.mode = :postbag }
+}
+
+// Space doesn't close a letter, so that someone who's waiting out the days can't skip one.
+fn reading(edit app: App, index: Size) {
+  (you, today) = (app.game.you, app.game.today)
+  board.show(you, today, none)
+  desk(() => mail.show_letter(you, you.received[index], today))
+  if ui.is_pressed(:enter, help: "put the letter away") { app.read_from(index + 1) }
+}
+
+fn postbag(edit app: App) {
+  (you, today) = (app.game.you, app.game.today)
+  board.heading(today)
+  ui.panel("Letters, with the most recently written first", height: :fill, padding: (1, 1), () => {
+    mail.show_plan(you, today)
+    ui.label("")
+    mail.show_list(you, you.letters().size)
+  })
+
+  if ui.is_pressed(:escape, help: "back") or ui.is_pressed(:char('r')) { app.mode = :sailing(none) }
 }

@@ -42,3 +42,21 @@ test "a window that's too small says so, and doesn't play" {
   session.send_keys(" ")
   expect render(edit session, edit app).contains("at least 80 columns") and app.game.today == 1
 }
+
+// Robin's first letter lands at Alder within this many days.
+const until_first_letter = "      "
+
+test "a letter opens when it's collected, and no day passes until it's put away" {
+  (app, screen) = after_typing(deal, until_first_letter + "    ")
+  expect screen.contains("could you be at Gannet by day 13? Answer me at Marram.")
+  expect screen.contains("Your tickets don't reach it.") and app.game.today <= 6
+}
+
+test "a letter that's been read is listed under the chart, and in the postbag" {
+  screen = screen_after(until_first_letter + each("\r", "\rr"))
+  expect screen.contains("♥ Day 1  Robin  Ask: Gannet by day 13       Marram → Alder")
+}
+
+test "a letter isn't seen by someone who has left its port" {
+  expect after_typing(deal, "d\r" + until_first_letter).0.game.you.received.is_empty()
+}

@@ -1,6 +1,6 @@
 // The game's sentences.
 import ./chart { Lane, Port }
-import ./letters { Day }
+import ./letters { Day, Letter, Meeting, Plan, Who }
 import ./traveler { Traveler, Voyage }
 
 pub const title = "Letters That Cross at Sea"
@@ -28,4 +28,72 @@ pub fn course(you: Traveler, port: Port, today: Day) -> Text {
   if route.legs.is_empty() { return "You need no ticket for {port.title}." }
   arrival = you.arrival(port, today) else panic("a route has no arrival")
   "You can be at {port.title} on day {arrival}, by {route.legs.map(lane => leg(lane)).join(", ")}."
+}
+
+pub fn name(who: Who) -> Str {
+  if who is :you { "You" } else { partner_name }
+}
+
+pub fn whose(who: Who) -> Text {
+  if who is :you { "your" } else { "{partner_name}'s" }
+}
+
+pub fn rendezvous(meeting: Meeting) -> Text { "{meeting.port.title} by day {meeting.day}" }
+
+pub fn gist(letter: Letter) -> Text { "{letter.card.title}: {rendezvous(letter.meeting)}" }
+
+const endearments: List<Text> = [
+  "I have worn your picture soft with looking.",
+  "Every sail on the horizon looks like yours.",
+  "The gulls here are rude, and the tea is worse.",
+  "I have so much to tell you that won't fit on a card.",
+  "The postmaster has begun to pity me.",
+  "It rains, and I keep turning to say so to you.",
+  "I bought two oranges, out of habit.",
+]
+
+// Returns a letter as its writer would put it.
+pub fn prose(letter: Letter) -> Text {
+  (meeting, postmark) = (rendezvous(letter.meeting), letter.from.title)
+  business = match letter.card {
+    :promise => "I will be at {meeting}. Come to me there, or write."
+    :ask => "could you be at {meeting}? Answer me at {postmark}."
+    :cancel => "I can't be at {meeting}, so don't go. Write to {postmark}."
+  }
+
+  flourish = letter.written + Int(letter.from) + Int(letter.meeting.port)
+  "Dearest, {business} {endearments[flourish % endearments.size]}"
+}
+
+// Says what a letter that you've just collected does to the plan.
+pub fn verdict(letter: Letter, plan: Plan) -> Text {
+  match plan {
+    :unmade => "You know of no such plan. Its letter must be somewhere else."
+    :standing(newest) if newest == letter => "This is the newest plan that you know of."
+    :called_off(newest) if newest.meeting == letter.meeting => "That meeting is off."
+    :standing(_) if letter.card is :cancel => "That doesn't call off the newest plan."
+    :called_off(_) if letter.card is :cancel => "There was already no plan."
+    :standing(newest) | :called_off(newest) =>
+      "Old news: {whose(newest.writer)} letter of day {newest.written} overrules it."
+  }
+}
+
+pub fn plan_summary(plan: Plan, today: Day) -> Text {
+  match plan {
+    :unmade => "No plan yet."
+    :called_off(newest) => "No plan: {rendezvous(newest.meeting)} is off."
+    :standing(newest) if newest.meeting.day < today => "The plan was {rendezvous(newest.meeting)}."
+    :standing(newest) => "The plan is {rendezvous(newest.meeting)}."
+  }
+}
+
+// Says whether your tickets could get you to a meeting.
+pub fn prospects(you: Traveler, meeting: Meeting, today: Day) -> Text {
+  if you.port() == meeting.port { return "You're there." }
+  arrival = you.arrival(meeting.port, today) else return "Your tickets don't reach it."
+  if arrival > meeting.day {
+    "You can't be there until day {arrival}."
+  } else {
+    "You can be there on day {arrival}."
+  }
 }

@@ -1,0 +1,54 @@
+// Shows the letters that you've sent and received. Like the board, it sees only your traveler.
+import extra/term_ui as ui
+import extra/tui { Run, Style }
+import ./letters { Day, Letter }
+import ./sheet
+import ./traveler { Traveler }
+import ./words
+
+pub fn show_plan(you: Traveler, today: Day) {
+  plan = you.plan()
+  var runs: List<Run> = [Run { text: words.plan_summary(plan, today), style: Style { bold: true } }]
+  if plan is :standing(newest) {
+    runs.push(Run { text: " " + words.prospects(you, newest.meeting, today) })
+  }
+
+  ui.styled_text(runs, wraps: false)
+}
+
+// Lists the `count` most recently written letters, with a heart beside the plan that stands.
+pub fn show_list(you: Traveler, count: Size) {
+  for letter in you.letters().sorted_by(letter => -letter.recency()).first_items(count) {
+    is_plan = you.plan() == :standing(letter)
+    columns = [
+      if is_plan { "♥" } else { " " },
+      "Day {letter.written}".pad_end(6),
+      words.name(letter.writer).pad_end(6),
+      words.gist(letter).pad_end(27),
+      "{letter.from.title} → {letter.to.title}",
+    ]
+
+    ui.label(columns.join(" "), style: Style {
+      color: sheet.traveler_color(letter.writer),
+      bold: is_plan,
+    })
+  }
+}
+
+pub fn show_letter(you: Traveler, letter: Letter, today: Day) {
+  ink = Style { color: sheet.traveler_color(letter.writer) }
+  postmark = "{letter.card.title}, written at {letter.from.title} on day {letter.written}"
+  ui.panel(
+    "A letter from {words.partner_name}! {postmark}",
+    padding: (1, 0),
+    border_style: ink,
+    () => {
+      ui.column(height: :fixed(2), () => ui.text(words.prose(letter), style: Style {
+        italic: true,
+      }))
+    },
+  )
+
+  ui.label(words.verdict(letter, you.plan()))
+  show_plan(you, today)
+}
