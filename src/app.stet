@@ -1,12 +1,14 @@
 // The state of the interface, and what the player can do to it.
 import ./chart { Port }
+import ./form { Form }
 import ./game { Game }
-import ./traveler { Refusal }
+import ./traveler { Draft, Refusal }
 
 // Each mode has its own keys.
 pub type Mode =
   | sailing(course: Port?)
   | reading(index: Size)  // The index is a position among the letters that you've received.
+  | writing(Form)
   | postbag
   | ended
 
@@ -46,4 +48,11 @@ pub fn App.end_day(edit self, sails_to: Port?, course: Port?) {
 // Opens the letter at `index`, or goes back to the chart if they've all been read.
 pub fn App.read_from(edit self, index: Size) {
   @mode = if index < @game.you.received.size { :reading(index) } else { :sailing(none) }
+}
+
+// If you can keep the meeting that you've just promised, your course is set for it.
+pub fn App.mail(edit self, draft: Draft) {
+  @game.mail(draft)
+  is_going = draft.card is :promise and @game.you.can_keep(draft.meeting, @game.today)
+  @mode = :sailing(if is_going { draft.meeting.port } else { none })
 }

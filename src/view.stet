@@ -4,6 +4,8 @@ import extra/tui { Style }
 import ./app { App }
 import ./board
 import ./chart { Port }
+import ./form { Form }
+import ./letters { Card }
 import ./mail
 import ./traveler { Refusal }
 import ./words
@@ -42,6 +44,7 @@ fn show_mode(edit app: App) {
   match copy app.mode {
     :sailing(course) => sailing(edit app, course)
     :reading(index) => reading(edit app, index)
+    :writing(draft) => writing(edit app, draft)
     :postbag => postbag(edit app)
     :ended =>
       ui.text(if app.game.ending() is some(:met(_)) { "You met!" } else { "You never met." })
@@ -88,6 +91,12 @@ fn sailing(edit app: App, course: Port?) {
     app.end_day(none, course)
   }
 
+  for card in Card.all {
+    if ui.is_pressed(:char(board.card_key(card))) {
+      app.mode = :writing(Form.new(card, you, today, course))
+    }
+  }
+
   if ui.is_pressed(:char('r'), help: "letters") { app.mode = :postbag }
 }
 
@@ -97,6 +106,26 @@ fn reading(edit app: App, index: Size) {
   board.show(you, today, none)
   desk(() => mail.show_letter(you, you.received[index], today))
   if ui.is_pressed(:enter, help: "put the letter away") { app.read_from(index + 1) }
+}
+
+fn writing(edit app: App, take start: Form) {
+  (you, today) = (app.game.you, app.game.today)
+  var letter = start
+  board.show(you, today, letter.selected_port())
+  desk(() => form.show(letter, you, today))
+
+  is_last = letter.blank is :address
+  if ui.is_pressed(:enter, help: if is_last { "mail it" } else { "next" }) {
+    if is_last { return app.mail(letter.draft) }
+    letter.move(1)
+  }
+
+  if pressed_port() is some(port) { letter.choose_port(port) }
+  if ui.is_pressed(:left, help: "change") { letter.adjust(-1, today) }
+  if ui.is_pressed(:right, help: "change") { letter.adjust(1, today) }
+  if ui.is_pressed(:down) { letter.move(1) }
+  if ui.is_pressed(:up) or ui.is_pressed(:backspace, help: "back") { letter.move(-1) }
+  app.mode = if ui.is_pressed(:escape, help: "discard") { :sailing(none) } else { :writing(letter) }
 }
 
 fn postbag(edit app: App) {

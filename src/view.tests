@@ -60,3 +60,34 @@ test "a letter that's been read is listed under the chart, and in the postbag" {
 test "a letter isn't seen by someone who has left its port" {
   expect after_typing(deal, "d\r" + until_first_letter).0.game.you.received.is_empty()
 }
+
+const left = "\x1b[D"
+const right = "\x1b[C"
+const escape = "\x1b"
+
+fn sent_after(keys: Str) -> List<letters.Letter> { after_typing(deal, keys).0.game.you.sent }
+
+test "a letter says what was filled in" {
+  [letter] = sent_after("1h\r{right}{right}{left}\rk{right}\r") else panic("there isn't one letter")
+  expect letter.card is :promise and letter.meeting == letters.Meeting { port: :haven, day: 11 }
+  expect letter.from == :alder and letter.to == :lorne
+}
+
+test "a meeting's day stays between tomorrow and the last day" {
+  expect sent_after("2\r{left.repeat(30)}\r\r")[0].meeting.day == 2
+  expect sent_after("2\r{right.repeat(30)}\r\r")[0].meeting.day == 17
+}
+
+test "a letter that's discarded costs nothing" {
+  expect after_typing(deal, "1h\r\r" + escape).0 == App.new(deal)
+}
+
+test "a cancel names the plan that stands, and needs one" {
+  expect screen_after("3").contains("There's no meeting to call off.")
+  expect screen_after(until_first_letter + "\r3\r").contains("Gannet by day 13 is off.")
+}
+
+test "a card is refused at sea, and after the day's letter" {
+  expect screen_after("d\r1").contains("wait until you land")
+  expect screen_after("1\r\r\r2").contains("only one letter a day")
+}

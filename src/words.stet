@@ -1,6 +1,6 @@
 // The game's sentences.
 import ./chart { Lane, Port }
-import ./letters { Day, Letter, Meeting, Plan, Who }
+import ./letters { Card, Day, Letter, Meeting, Plan, Who }
 import ./traveler { Traveler, Voyage }
 
 pub const title = "Letters That Cross at Sea"
@@ -95,5 +95,15 @@ pub fn prospects(you: Traveler, meeting: Meeting, today: Day) -> Text {
     "You can't be there until day {arrival}."
   } else {
     "You can be there on day {arrival}."
+  }
+}
+
+pub fn card_effect(card: Card) -> Text {
+  match card {
+    :promise =>
+      "A promise needs no answer. If {partner_name} does write, it's to the meeting's port."
+    :ask => "An ask calls for an answer, which {partner_name} mails to the port you're in now."
+    :cancel =>
+      "A cancel calls for a new plan, which {partner_name} mails to the port you're in now."
   }
 }
