@@ -11,6 +11,7 @@ pub type Mode =
   | writing(Form)
   | postbag
   | ended
+  | replay(index: Size, is_playing: Bool)
 
 pub type App {
   pub readonly game: Game,

@@ -53,11 +53,8 @@ fn draw_chart(edit frame: Frame, you: Traveler, today: Day, selected: Port?) {
 
   // Your letters are drawn where they'd be in clear weather, since you aren't told of fog.
   for letter in you.sent {
-    (done, days) = (today - letter.written, post.mail_days(letter.from, letter.to))
-    style = Style { color: sheet.traveler_color(:you), bold: true }
-    if 0 < done < days {
-      sheet.draw_between(edit frame, letter.from, letter.to, done, days, "✉ ", style)
-    }
+    lands = letter.written + post.mail_days(letter.from, letter.to)
+    sheet.draw_letter(edit frame, letter, lands, today)
   }
 
   sheet.draw_ports(edit frame, selected)

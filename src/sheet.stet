@@ -1,7 +1,7 @@
 // Draws the sea chart, scaled to fill a frame. Draw the sea first and the ports last.
 import extra/tui { Color, Frame, Style }
 import ./chart { Lane, Line, Port }
-import ./letters { Who }
+import ./letters { Letter, Who }
 import ./traveler { Belief, Place }
 
 // On a narrower frame, a port is shown by its first letter.
@@ -81,7 +81,7 @@ pub fn draw_fare(edit frame: Frame, lane: Lane) {
 }
 
 // Draws a mark that's `done` days into a trip of `days`.
-pub fn draw_between(
+fn draw_between(
   edit frame: Frame,
   from: Port,
   to: Port,
@@ -92,6 +92,15 @@ pub fn draw_between(
 ) {
   (column, row) = cell_between(frame, from, to, done, days)
   frame.put(column, row, mark, style)
+}
+
+// Draws a letter if it's under way.
+pub fn draw_letter(edit frame: Frame, letter: Letter, lands: Int, today: Int) {
+  (done, days) = (today - letter.written, lands - letter.written)
+  style = Style { color: traveler_color(letter.writer), bold: true }
+  if 0 < done < days {
+    draw_between(edit frame, letter.from, letter.to, done, days, "✉ ", style)
+  }
 }
 
 fn label(frame: Frame, port: Port) -> Str {

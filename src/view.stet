@@ -1,12 +1,14 @@
 // What each mode shows, and what each key does.
 import extra/term_ui as ui
 import extra/tui { Style }
-import ./app { App }
+import ./app { App, random_deal }
 import ./board
 import ./chart { Port }
 import ./form { Form }
 import ./letters { Card }
 import ./mail
+import ./replay
+import ./story
 import ./traveler { Refusal }
 import ./words
 
@@ -16,6 +18,8 @@ const min_rows = 24
 // The rows between your hand and the list of keys.
 const desk_rows = 6
 const recent_letters = 3
+
+const time_per_replayed_day = 2s
 
 // This runs again after every key, so change the state only inside a handler.
 pub fn show(edit app: App) {
@@ -46,8 +50,8 @@ fn show_mode(edit app: App) {
     :reading(index) => reading(edit app, index)
     :writing(draft) => writing(edit app, draft)
     :postbag => postbag(edit app)
-    :ended =>
-      ui.text(if app.game.ending() is some(:met(_)) { "You met!" } else { "You never met." })
+    :ended => ended(edit app)
+    :replay(index, is_playing) => replaying(edit app, index, is_playing)
   }
 }
 
@@ -138,4 +142,41 @@ fn postbag(edit app: App) {
   })
 
   if ui.is_pressed(:escape, help: "back") or ui.is_pressed(:char('r')) { app.mode = :sailing(none) }
+}
+
+fn ended(edit app: App) {
+  (you, today) = (app.game.you, app.game.today)
+  ending = app.game.ending() else panic("the game hasn't ended")
+  board.show(you, today, none)
+  desk(() => ui.panel("The end of deal {app.game.seed}", height: :fill, padding: (1, 0), () => {
+    ui.label(story.outcome(ending, today), style: Style { bold: true })
+    ui.spacer()
+    ui.label("Press Enter to see both journeys, and what each of you believed.")
+  }))
+
+  if ui.is_pressed(:enter, help: "replay") { app.mode = :replay(0, true) }
+  offer_new_game(edit app)
+}
+
+fn replaying(edit app: App, index: Size, is_playing: Bool) {
+  pages = app.game.story() else panic("the game hasn't ended")
+  replay.show(pages, index, app.game.ending() else panic("a story has no ending"))
+
+  last = pages.size - 1
+  if ui.is_pressed(:left, help: "back") { app.mode = :replay(max(index - 1, 0), false) }
+  if ui.is_pressed(:right, help: "next") { app.mode = :replay(min(index + 1, last), false) }
+  if ui.is_pressed(:char(' '), help: if is_playing { "pause" } else { "play" }) {
+    app.mode = :replay(if index == last { 0 } else { index }, not is_playing)
+  }
+
+  if is_playing and ui.every("replay", time_per_replayed_day) {
+    app.mode = :replay(index + 1, index + 1 < last)
+  }
+
+  offer_new_game(edit app)
+}
+
+fn offer_new_game(edit app: App) {
+  if ui.is_pressed(:char('n'), help: "new deal") { app = App.new(random_deal()) }
+  if ui.is_pressed(:char('s'), help: "same deal") { app = App.new(app.game.seed) }
 }

@@ -91,3 +91,36 @@ test "a card is refused at sea, and after the day's letter" {
   expect screen_after("d\r1").contains("wait until you land")
   expect screen_after("1\r\r\r2").contains("only one letter a day")
 }
+
+// You promise Haven, sail there by Dunlin, and wait until Robin comes.
+const winning_keys = "1h\r\r\r\r \r" + " ".repeat(10)
+
+test "the game ends with the meeting, and Space can't skip past that" {
+  expect screen_after(winning_keys).contains("There's Robin, on the quay at Haven!")
+}
+
+test "the replay shows both journeys, with the beliefs of the day" {
+  screen = screen_after(winning_keys + "\r")
+  expect screen.contains("You, with ♦ ♣") and screen.contains("Robin, with")
+  expect screen.lines().any(line => {
+    line.contains("meet at Haven by day 10") and line.contains("meet at Gannet by day 13")
+  })
+
+  expect screen.contains("Your letters are crossing at sea.")
+}
+
+test "the replay plays by itself and stops at the end, and the arrows step through it" {
+  var app = after_typing(deal, winning_keys + "\r").0, session = ui.Session.new((80, 24))
+  for _ in 0..20 {
+    _ = render(edit session, edit app)
+    session.advance(time_per_replayed_day)
+  }
+
+  expect app.mode == :replay(app.game.today - 1, false)
+  expect render(edit session, edit app).contains("You meet on day")
+  expect screen_after("{winning_keys}\r{left}{right}{right}").contains("Day 3/17")
+}
+
+test "s starts the same deal again" {
+  expect after_typing(deal, winning_keys + each("s", "\rs")).0 == App.new(deal)
+}
