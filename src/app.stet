@@ -6,6 +6,7 @@ import ./traveler { Draft, Refusal }
 
 // Each mode has its own keys.
 pub type Mode =
+  | help
   | sailing(course: Port?)
   | reading(index: Size)  // The index is a position among the letters that you've received.
   | writing(Form)
@@ -18,6 +19,7 @@ pub type App {
   pub mode: Mode = :sailing(none),
   // Why the last key did nothing, if it was refused.
   pub refusal: Refusal? = none,
+  pub is_confirming_quit: Bool = false,
 }
 
 // Deals are chosen from this many, so that their numbers are easy to pass on.

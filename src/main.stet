@@ -37,6 +37,7 @@ fn run_on_screen(edit app: App) -> ui.Ending {
 fn main() -> u8 {
   options = cli.read<Options>("letters") catch e { return cli.report(e) }
   var app = App.new(options.deal else random_deal())
+  app.mode = :help
   ending = run_on_screen(edit app) catch e {
     return io.report(1, "letters: can't use the terminal: {e}")
   }

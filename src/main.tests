@@ -36,3 +36,11 @@ test "it says so if there's no terminal" {
   Terminal.attached = false
   expect main() == 1 and Log.lines.any(line => line.contains("can't use the terminal"))
 }
+
+test "--deal chooses the deal" {
+  run_as_written()
+  Env.arguments = ["--deal", "2"]
+  Stdin.after(1s, "\r    ")
+  Stdin.after(2s, "qy")
+  expect main() == 0 and Stdout.out.contains("could you be at Gannet by day 13?")
+}

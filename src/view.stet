@@ -5,6 +5,7 @@ import ./app { App, random_deal }
 import ./board
 import ./chart { Port }
 import ./form { Form }
+import ./help
 import ./letters { Card }
 import ./mail
 import ./replay
@@ -35,7 +36,7 @@ pub fn show(edit app: App) {
       show_mode(edit app) catch refusal { app.refusal = refusal }
     }
 
-    if ui.is_pressed(:char('q'), help: "quit") { ui.quit() }
+    offer_quit(edit app)
     if app.refusal is some(refusal) {
       ui.label(refusal.message, style: Style { color: :red, bold: true })
     } else {
@@ -46,6 +47,7 @@ pub fn show(edit app: App) {
 
 fn show_mode(edit app: App) {
   match copy app.mode {
+    :help => helping(edit app)
     :sailing(course) => sailing(edit app, course)
     :reading(index) => reading(edit app, index)
     :writing(draft) => writing(edit app, draft)
@@ -53,6 +55,30 @@ fn show_mode(edit app: App) {
     :ended => ended(edit app)
     :replay(index, is_playing) => replaying(edit app, index, is_playing)
   }
+}
+
+// A game that's under way would be lost, and q is next to a, so this asks first.
+fn offer_quit(edit app: App) {
+  if ui.is_pressed(:char('q'), help: "quit") {
+    is_under_way = app.game.today > 1 and app.game.ending() is none
+    if is_under_way { app.is_confirming_quit = true } else { ui.quit() }
+  }
+
+  if app.is_confirming_quit {
+    ui.dialog("quit", "Give up on {words.partner_name}?", () => {
+      if ui.is_pressed(:char('y'), help: "quit") { ui.quit() }
+      if ui.is_pressed(:char('n'), help: "keep playing") or ui.is_pressed(:escape) {
+        app.is_confirming_quit = false
+      }
+
+      ui.key_help()
+    })
+  }
+}
+
+fn helping(edit app: App) {
+  help.show()
+  if ui.is_pressed(:enter, help: "play") or ui.is_pressed(:escape) { app.mode = :sailing(none) }
 }
 
 fn desk(children: fn()) {
@@ -74,7 +100,7 @@ fn sailing(edit app: App, course: Port?) {
     mail.show_plan(you, today)
     mail.show_list(you, recent_letters)
     ui.spacer()
-    ui.label(words.whereabouts(you), style: Style { bold: true })
+    ui.label(words.whereabouts(you, today), style: Style { bold: true })
     ui.label(match course {
       some(port) => words.course(you, port, today)
       none => "Press a port's first letter to plot a course, or 1, 2 or 3 to write."
@@ -102,6 +128,7 @@ fn sailing(edit app: App, course: Port?) {
   }
 
   if ui.is_pressed(:char('r'), help: "letters") { app.mode = :postbag }
+  if ui.is_pressed(:char('?'), help: "rules") { app.mode = :help }
 }
 
 // Space doesn't close a letter, so that someone who's waiting out the days can't skip one.

@@ -1,4 +1,5 @@
 // A Session runs the view with no terminal.
+import ./luck
 
 fn render(edit session: ui.Session, edit app: App) -> Text {
   session.render((edit provider) => with ui.View = edit provider { show(edit app) }).text()
@@ -27,7 +28,7 @@ test "the first screen shows where you are, and your hand" {
 test "a port's letter plots a course, and Enter sails one leg of it" {
   expect screen_after(each("f", "F"))
     .contains("You can be at Fulmar on day 5, by ♦ Corra, ♣ Fulmar.")
-  expect screen_after("f\r").contains("You're at sea, and land at Corra")
+  expect screen_after("f\r").contains("At sea until day 3, for Corra")
   expect after_typing(deal, "f\r \r").0.game.you.tickets == [:jade]
 }
 
@@ -123,4 +124,46 @@ test "the replay plays by itself and stops at the end, and the arrows step throu
 
 test "s starts the same deal again" {
   expect after_typing(deal, winning_keys + each("s", "\rs")).0 == App.new(deal)
+}
+
+test "the rules fit on the smallest screen" {
+  expect screen_after("?").contains("last wanted mail.") and screen_after("?\r").contains("@Alder")
+}
+
+test "q asks first while a game is under way" {
+  (keys, quits) =
+    each(("q", true), (" q", false), (" qy", true), (" qny", false), (winning_keys + "q", true))
+  var app = App.new(deal), session = ui.Session.new((80, 24))
+  session.send_keys(keys)
+  _ = render(edit session, edit app)
+  expect session.has_quit() == quits
+}
+
+test "any keys can be pressed, and every screen fits" (seed: u32, choices: [u8; 120]) {
+  var app = App.new(seed), session = ui.Session.new((80, 24))
+  _ = render(edit session, edit app)
+  for choice in choices {
+    events =
+      session.active_events().filter(event => event is not :key(:char('q' | 'n' | 'A'..='M'), _))
+
+    // Half of the keys are Enter or Space, or else few games would get to their end.
+    if choice % 2 == 0 {
+      session.send_keys(if choice % 4 == 0 { "\r" } else { " " })
+    } else {
+      session.send_event(events[choice / 2 % events.size])
+    }
+
+    expect not render(edit session, edit app).contains("…")
+  }
+}
+
+test "two deals look alike until news comes, if only Robin's tickets differ" {
+  (you, robin) = luck.deal(deal)
+  twin = List.filled_by(2000, index => index).first_where(seed => {
+    (other_you, other_robin) = luck.deal(u32(seed))
+    other_you == you and other_robin.tickets != robin.tickets
+  }) else panic("no deal is like it")
+
+  keys = each("", " ", "  ", "  r", "  ?", " g", "1h\r\r", "1h\r\r\r  ")
+  expect after_typing(u32(twin), keys).1 == screen_after(keys)
 }

@@ -1,23 +1,28 @@
 // The game's sentences.
 import ./chart { Lane, Port }
 import ./letters { Card, Day, Letter, Meeting, Plan, Who }
+import ./luck
 import ./traveler { Traveler, Voyage }
 
 pub const title = "Letters That Cross at Sea"
 pub const partner_name = "Robin"
 
-pub fn days(count: Int) -> Text { count.with_noun("day", "days") }
+fn days(count: Int) -> Text { count.with_noun("day", "days") }
 
-pub fn whereabouts(you: Traveler) -> Text {
+pub fn whereabouts(you: Traveler, today: Day) -> Text {
+  place(you) + if today == luck.payday { " You draw a new ticket." } else { "" }
+}
+
+fn place(you: Traveler) -> Text {
   match you.place {
     :ashore(port) => "You're at {port.title}."
-    :at_sea(voyage) => "You're at sea, and land at {voyage.lane.to.title} on day {voyage.lands()}."
-      + storm_report(voyage)
+    :at_sea(voyage) =>
+      "At sea until day {voyage.lands()}, for {voyage.lane.to.title}." + storm_report(voyage)
   }
 }
 
 fn storm_report(voyage: Voyage) -> Text {
-  if voyage.storm == 0 { "" } else { " A storm has cost you {days(voyage.storm)}!" }
+  if voyage.storm == 0 { "" } else { " A storm adds {days(voyage.storm)}!" }
 }
 
 fn leg(lane: Lane) -> Text { "{lane.line.suit} {lane.to.title}" }

@@ -1,6 +1,5 @@
-// Types into the built program, PROGRAM, on a terminal of its own, and checks what it draws.
-//
-// Keep this to starting, a key or two and quitting. Test whole screens with a ui.Session.
+// Plays a random deal in the built program, PROGRAM, on a terminal of its own, and starts the
+// replay.
 import exec
 import net
 import settings
@@ -25,13 +24,16 @@ fn main() {
     input_permit: exec.any_input(),
   }
 
-  // To pass arguments, write "{program} ARG" in place of `program`.
   :started(child) = exec.start(program, options) else panic("it didn't start")
   terminal = Exec.stream(child, :input) else panic("it has no terminal")
   var screen = tui.Pane.new(80, 24, 0)
-  wait_for(terminal, edit screen, "Day 1/")
-  terminal.add(" ".bytes)
-  wait_for(terminal, edit screen, "Day 2/")
+  wait_for(terminal, edit screen, "sweethearts on opposite shores")
+  terminal.add("\r1h\r\r\r".bytes)
+  wait_for(terminal, edit screen, "The plan is Haven by day 10.")
+
+  // Space waits a day, and Enter puts away any letters, or at the end starts the replay.
+  terminal.add(" \r\r\r".repeat(17).bytes)
+  wait_for(terminal, edit screen, "Believes:")
   terminal.add("q".bytes)
 
   // Read to the end, since it can't end while the terminal's buffer is full.
