@@ -87,6 +87,10 @@ pub fn Game.end_day(edit self, sails_to: Port?) {
 
   // Any other letter stays in the post.
   claim if succeeds {
+    every envelope in old @post.envelopes { @pages[@pages.size - 1].envelopes.has(envelope) }
+  }
+
+  claim if succeeds {
     every envelope in @pages[@pages.size - 1].envelopes {
       @post.envelopes.has(envelope)
         or are_together(envelope, @you, @today)
@@ -108,6 +112,7 @@ pub fn Game.end_day(edit self, sails_to: Port?) {
 
 fn play_partner(edit me: Traveler, edit mail: Post, today: Day, fortune: luck.Fortune) {
   claim me.who == old me.who and me.received == old me.received
+  claim every envelope in old mail.envelopes { mail.envelopes.has(envelope) }
 
   if partner.next_letter(me, today) is some(draft) {
     letter = me.write(draft, today) catch e { panic("the partner's letter was refused: {e}") }

@@ -19,13 +19,18 @@ pub fn mail_days(from: Port, to: Port) -> Int {
 pub data Envelope { letter: Letter, lands: Int }
 
 pub type Post { pub readonly envelopes: List<Envelope> = [] }
-  // No letter lands on the day that it's written.
+  // No letter lands on the day that it's written, or before a mail boat could bring it.
   claim every envelope in @envelopes { envelope.lands > envelope.letter.written }
+  claim every envelope in @envelopes {
+    Letter { written, from, to, .. } = envelope.letter
+    3 * (envelope.lands - written) >= chart.distance(from, to)
+  }
 
 pub fn Post.new() -> Post { Post {} }
 
 pub fn Post.mail(edit self, letter: Letter, fog: Fog) {
   claim @envelopes.map(each => each.letter) == (old @envelopes).map(each => each.letter) + [letter]
+  claim every envelope in old @envelopes { @envelopes.has(envelope) }
 
   lands = letter.written + mail_days(letter.from, letter.to) + fog
   @envelopes.push(Envelope { letter, lands })

@@ -48,7 +48,17 @@ pub fn Traveler.port(self) -> Port? {
 
 pub fn Traveler.letters(self) -> List<Letter> { @sent + @received }
 
-pub fn Traveler.plan(self) -> Plan { letters.current_plan(@letters()) }
+pub fn Traveler.plan(self) -> Plan {
+  // No plan that has been received is newer than the one that's followed.
+  claim every letter in @received {
+    letter.card is :cancel or match result {
+      :unmade => false
+      :standing(plan) | :called_off(plan) => plan.written >= letter.written
+    }
+  }
+
+  letters.current_plan(@letters())
+}
 
 // Returns the sweetheart's most recently written letter, of those that have been collected.
 pub fn Traveler.latest_news(self) -> Letter? { @received.max_by(letter => letter.recency()) }
