@@ -13,3 +13,17 @@
 5. Nobody sails without spending the right ticket, or writes without spending a card.
 6. Until the game ends, the screen tells me nothing that my traveler couldn't know.
 7. The ending tells the truth: we win just when we're in one port on one day, and the replay shows what each of us believed on that day, with no hindsight.
+
+## Other rules that a player would notice
+- Each traveler starts with three tickets, three promises, two asks and two cancels, and draws one more ticket on day 12. Cards aren't replaced.
+- The opening hands always reach some port in common, and never the other's home. In about three deals of four, you can't keep Robin's first proposal. Weather can still spoil a deal.
+- A storm adds 1 or 2 days to three voyages in ten, and you're told as you leave port.
+- Mail covers three days of sailing in one, and takes at least a day. Fog adds 1 or 2 days to four letters in ten, and nobody is told.
+- A traveler mails at most one letter a day, only in port, and may sail on the same day. You may promise a meeting that you can't keep.
+- A cancel always names the plan that stands in your own letters.
+- Travelers meet, and collect letters, in the morning. Passing at sea doesn't count, and any port or day will do, whatever was planned. The game is lost if they're apart on the morning of day 17.
+- Robin mails to the meeting's port if your latest letter is a promise, to its postmark if it's another card, and to your home if there's none.
+- Robin answers an ask with a promise, and doesn't answer a promise. If the tickets would get there late, Robin promises a later day. If they don't reach, Robin cancels and proposes another port the next day. Each of those needs the card, and with no cards Robin still heads for the newest plan if the tickets reach it.
+- After asking, Robin waits for the answer as long as the trip allows, and then goes anyway. Robin waits at a meeting through its day, and then proposes another.
+- Robin's first proposal is about halfway. Later ones are as near to you as the tickets allow, and avoid ports that have fallen through.
+- Nothing is saved, so quitting a game that's under way asks first.
