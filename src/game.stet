@@ -1,9 +1,12 @@
 // The whole game, which only the ending may look at: both travelers, the post and the days gone by.
+part game_proofs
+
 import ./chart { Port }
 import ./letters { Day, Who, last_day }
 import ./luck
 import ./partner
 import ./post { Envelope, Post }
+import ./rules { are_together, is_delivered, is_next_morning }
 import ./traveler { Draft, Traveler }
 
 pub type Ending = met(Port) | missed
@@ -26,25 +29,6 @@ pub type Game {
   claim @you.who is :you and @partner.who is :partner
   claim @pages.size == @today - 1
 
-// Whether this envelope is for this traveler, and both have reached the same port.
-spec fn are_together(envelope: Envelope, reader: Traveler, today: Int) -> Bool {
-  envelope.letter.writer != reader.who
-    and envelope.lands <= today
-    and reader.place == :ashore(envelope.letter.to)
-}
-
-// Overnight, a traveler gains all the letters that they're together with, and no others.
-spec fn is_delivered(envelopes: [Envelope], before: Traveler, after: Traveler, today: Int) -> Bool {
-  (every letter in after.received {
-    before.received.has(letter) or any envelope in envelopes {
-      envelope.letter == letter and are_together(envelope, after, today)
-    }
-  })
-    and every envelope in envelopes {
-      if are_together(envelope, after, today) { after.received.has(envelope.letter) }
-    }
-}
-
 pub fn Game.new(seed: u32) -> Game {
   claim result.you.received.is_empty() and result.partner.received.is_empty()
 
@@ -66,6 +50,9 @@ fn Game.page(self) -> Page {
   Page { day: @today, you: @you, partner: @partner, envelopes: @post.envelopes }
 }
 
+// Yesterday's page.
+spec fn Game.evening(self) -> Page { @pages.last() else @page() }
+
 // Mails one of your letters, which takes no time.
 pub fn Game.mail(edit self, draft: Draft) {
   require @ending() is none
@@ -79,19 +66,41 @@ pub fn Game.mail(edit self, draft: Draft) {
 pub fn Game.end_day(edit self, sails_to: Port?) {
   require @ending() is none
   claim if fails { identical(self, old self) }
+  claim @seed == old @seed and (fails or @today == old @today + 1)
+
+  // Each traveler does just what they chose to, in their own weather.
   claim if succeeds {
-    evening = @pages[@pages.size - 1].envelopes
+    storm = luck.fortune(@seed, :partner, old @today).storm
+    @evening().partner == rules.after_partners_turn(old @partner, old @today, storm)
+  }
+
+  claim if succeeds {
+    storm = luck.fortune(@seed, :you, old @today).storm
+    @evening().you == rules.after_sailing(old @you, sails_to, old @today, storm)
+  }
+
+  claim if succeeds {
+    is_next_morning(@evening().you, @you, @today, luck.fortune(@seed, :you, @today).ticket)
+  }
+
+  claim if succeeds {
+    drawn = luck.fortune(@seed, :partner, @today).ticket
+    is_next_morning(@evening().partner, @partner, @today, drawn)
+  }
+
+  claim if succeeds {
+    evening = @evening().envelopes
     is_delivered(evening, old @you, @you, @today)
       and is_delivered(evening, old @partner, @partner, @today)
   }
 
   // Any other letter stays in the post.
   claim if succeeds {
-    every envelope in old @post.envelopes { @pages[@pages.size - 1].envelopes.has(envelope) }
+    every envelope in old @post.envelopes { @evening().envelopes.has(envelope) }
   }
 
   claim if succeeds {
-    every envelope in @pages[@pages.size - 1].envelopes {
+    every envelope in @evening().envelopes {
       @post.envelopes.has(envelope)
         or are_together(envelope, @you, @today)
         or are_together(envelope, @partner, @today)
@@ -112,6 +121,7 @@ pub fn Game.end_day(edit self, sails_to: Port?) {
 
 fn play_partner(edit me: Traveler, edit mail: Post, today: Day, fortune: luck.Fortune) {
   claim me.who == old me.who and me.received == old me.received
+  claim me == rules.after_partners_turn(old me, today, fortune.storm)
   claim every envelope in old mail.envelopes { mail.envelopes.has(envelope) }
 
   if partner.next_letter(me, today) is some(draft) {
@@ -125,7 +135,7 @@ fn play_partner(edit me: Traveler, edit mail: Post, today: Day, fortune: luck.Fo
 }
 
 fn wake(edit me: Traveler, edit mail: Post, today: Day, fortune: luck.Fortune) {
-  claim me.who == old me.who
+  claim is_next_morning(old me, me, today, fortune.ticket)
   claim is_delivered(old mail.envelopes, old me, me, today)
   claim every envelope in mail.envelopes { (old mail.envelopes).has(envelope) }
   claim every envelope in old mail.envelopes {

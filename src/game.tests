@@ -83,6 +83,26 @@ test "your tickets, travels and unread letters don't change what your partner do
   }
 }
 
+test "after your partner has read your letter, it still can't tell where you've gone" {
+  var days_compared = 0
+  for seed in 0..30 {
+    var mailed = Game.new(u32(seed))
+    meeting = letters.Meeting { port: Port.all[seed % Port.all.size], day: 14 }
+    mailed.mail(Draft { card: :promise, meeting, to: mailed.you.sweethearts_home })
+    at_home = play(mailed, [])
+    for turn in 0..4 {
+      moves = List.filled_by(last_day, day => Move { draft: none, lane: u8(turn + day) })
+      away = play(mailed, moves)
+      for index in 0..min(at_home.size, away.size) - 1 {
+        expect away[index].partner == at_home[index].partner
+        if not away[index].partner.received.is_empty() { days_compared += 1 }
+      }
+    }
+  }
+
+  expect days_compared > 500
+}
+
 test "your partner turns to your plan on the day that it reads it, and you meet there" {
   var game = Game {
     seed: 1,

@@ -1,0 +1,71 @@
+// What a day may do to one traveler. Only claims use this, so the game is checked against it and
+// shares none of it. Nothing here is given the other traveler.
+import ./chart { Line, Port }
+import ./letters { Day }
+import ./partner
+import ./post { Envelope }
+import ./traveler { Place, Storm, Traveler }
+
+// Returns the traveler after boarding for a port, or as they were if there's none.
+pub fn after_sailing(me: Traveler, to: Port?, today: Day, storm: Storm) -> Traveler {
+  var after = copy me
+  if to is some(port) { after.board(port, today, storm) }
+  after
+}
+
+// Returns the partner after mailing the letter that it chose, if it chose one.
+pub fn after_writing(me: Traveler, today: Day) -> Traveler {
+  var after = copy me
+  if partner.next_letter(me, today) is some(draft) { _ = after.write(draft, today) }
+  after
+}
+
+// The partner writes what it chose to, and then sails where it chose to, and does nothing else.
+pub fn after_partners_turn(me: Traveler, today: Day, storm: Storm) -> Traveler {
+  written = after_writing(me, today)
+  after_sailing(written, partner.next_port(written, today), today, storm)
+}
+
+// Whether this envelope is for this traveler, and both have reached the same port.
+pub spec fn are_together(envelope: Envelope, reader: Traveler, today: Int) -> Bool {
+  envelope.letter.writer != reader.who
+    and envelope.lands <= today
+    and reader.place == :ashore(envelope.letter.to)
+}
+
+// Overnight, a traveler gains all the letters that they're together with, and no others.
+pub spec fn is_delivered(
+  envelopes: [Envelope],
+  before: Traveler,
+  after: Traveler,
+  today: Int,
+) -> Bool {
+  (every letter in after.received {
+    before.received.has(letter) or any envelope in envelopes {
+      envelope.letter == letter and are_together(envelope, after, today)
+    }
+  })
+    and every envelope in envelopes {
+      if are_together(envelope, after, today) { after.received.has(envelope.letter) }
+    }
+}
+
+spec fn place_next_morning(place: Place, today: Int) -> Place {
+  match place {
+    :at_sea(voyage) if voyage.left + voyage.lane.days + voyage.storm <= today =>
+      :ashore(voyage.lane.to)
+    else => place
+  }
+}
+
+// Apart from bringing letters, a night only lands a ship that's due and adds the ticket drawn.
+pub spec fn is_next_morning(before: Traveler, after: Traveler, today: Int, drawn: Line?) -> Bool {
+  after.who == before.who
+    and after.sweethearts_home == before.sweethearts_home
+    and after.place == place_next_morning(before.place, today)
+    and after.tickets
+      == (if drawn is some(line) { before.tickets + [line] } else { before.tickets })
+    and after.cards == before.cards
+    and after.sent == before.sent
+    and before.received.is_prefix_of(after.received)
+}
