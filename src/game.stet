@@ -2,11 +2,11 @@
 part game_proofs
 
 import ./chart { Port }
-import ./letters { Day, Who, last_day }
+import ./letters { Day, Letter, Who, last_day }
 import ./luck
 import ./partner
 import ./post { Envelope, Post }
-import ./rules { are_together, is_delivered, is_next_morning }
+import ./rules { are_together, is_accounted_for, is_delivered, is_mailed, is_next_morning }
 import ./traveler { Draft, Traveler }
 
 pub type Ending = met(Port) | missed
@@ -28,6 +28,10 @@ pub type Game {
 }
   claim @you.who is :you and @partner.who is :partner
   claim @pages.size == @today - 1
+
+  // No letter is lost, forged or delivered twice.
+  claim is_accounted_for(@you, @partner, @post.envelopes)
+  claim is_accounted_for(@partner, @you, @post.envelopes)
 
 pub fn Game.new(seed: u32) -> Game {
   claim result.you.received.is_empty() and result.partner.received.is_empty()
@@ -57,6 +61,16 @@ spec fn Game.evening(self) -> Page { @pages.last() else @page() }
 pub fn Game.mail(edit self, draft: Draft) {
   require @ending() is none
   claim @you.received == old @you.received and identical(@partner, old @partner)
+  claim if fails { identical(self, old self) }
+  claim identical(self, Game { ..old self, you: @you, post: @post })
+  claim if succeeds { @you == rules.after_writing(old @you, draft, @today) }
+  claim is_mailed(
+    old @you,
+    @you,
+    old @post.envelopes,
+    @post.envelopes,
+    luck.fortune(@seed, :you, @today).fog,
+  )
 
   letter = @you.write(draft, @today)
   @post.mail(letter, luck.fortune(@seed, :you, @today).fog)
@@ -77,6 +91,12 @@ pub fn Game.end_day(edit self, sails_to: Port?) {
   claim if succeeds {
     storm = luck.fortune(@seed, :you, old @today).storm
     @evening().you == rules.after_sailing(old @you, sails_to, old @today, storm)
+  }
+
+  claim if succeeds {
+    Page { partner, envelopes, .. } = @evening()
+    fog = luck.fortune(@seed, :partner, old @today).fog
+    is_mailed(old @partner, partner, old @post.envelopes, envelopes, fog)
   }
 
   claim if succeeds {
@@ -122,6 +142,7 @@ pub fn Game.end_day(edit self, sails_to: Port?) {
 fn play_partner(edit me: Traveler, edit mail: Post, today: Day, fortune: luck.Fortune) {
   claim me.who == old me.who and me.received == old me.received
   claim me == rules.after_partners_turn(old me, today, fortune.storm)
+  claim is_mailed(old me, me, old mail.envelopes, mail.envelopes, fortune.fog)
   claim every envelope in old mail.envelopes { mail.envelopes.has(envelope) }
 
   if partner.next_letter(me, today) is some(draft) {
@@ -137,6 +158,17 @@ fn play_partner(edit me: Traveler, edit mail: Post, today: Day, fortune: luck.Fo
 fn wake(edit me: Traveler, edit mail: Post, today: Day, fortune: luck.Fortune) {
   claim is_next_morning(old me, me, today, fortune.ticket)
   claim is_delivered(old mail.envelopes, old me, me, today)
+  claim every letter: Letter {
+    me.received.count_of(letter) + rules.copies_in(mail.envelopes, letter)
+      == (old me.received).count_of(letter) + rules.copies_in(old mail.envelopes, letter)
+  }
+
+  claim every letter: Letter {
+    if letter.writer == me.who {
+      me.received.count_of(letter) == (old me.received).count_of(letter)
+    }
+  }
+
   claim every envelope in mail.envelopes { (old mail.envelopes).has(envelope) }
   claim every envelope in old mail.envelopes {
     mail.envelopes.has(envelope) or are_together(envelope, me, today)

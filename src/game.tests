@@ -1,5 +1,3 @@
-import ./letters { Letter }
-
 // What you try on one day. `lane` picks among the lanes out of your port.
 data Move { draft: Draft?, lane: u8? }
 
@@ -62,6 +60,45 @@ test "each letter is in the post, or was read at its port after its trip" (
 
     read_before = read_by_now
   }
+}
+
+test "fog delays both travelers' letters, by up to two days" {
+  who = each(Who.all)
+  var delays = Set<Int>()
+  for seed in 0..30 {
+    var game = Game.new(u32(seed))
+    game.mail(Draft { card: :ask, meeting: letters.Meeting { port: :haven, day: 9 }, to: :haven })
+    game.end_day(none)
+    for envelope in game.pages[0].envelopes.filter(mailed => mailed.letter.writer == who) {
+      Letter { written, from, to, .. } = envelope.letter
+      delays.add(envelope.lands - written - post.mail_days(from, to))
+    }
+  }
+
+  expect delays == Set.of([0, 1, 2])
+}
+
+test "when fog holds up your first letter, your partner keeps to the second" {
+  seed = List.filled_by(200, index => u32(index)).first_where(each_seed => {
+    luck.fortune(each_seed, :you, 1).fog == 2 and luck.fortune(each_seed, :you, 2).fog == 0
+  }) else panic("no deal has that weather")
+
+  // With no tickets, your partner is at home for both.
+  var game = Game {
+    seed,
+    you: Traveler.new(:you, :alder, :lorne, []),
+    partner: Traveler.new(:partner, :lorne, :alder, []),
+    post: Post.new(),
+  }
+
+  for port in [Port.haven, Port.lorne] {
+    game.mail(Draft { card: :promise, meeting: letters.Meeting { port, day: 15 }, to: :lorne })
+    game.end_day(none)
+  }
+
+  while game.today < 7 { game.end_day(none) }
+  expect game.partner.received == game.you.sent.reversed()
+  expect game.partner.plan() == :standing(game.you.sent[1])
 }
 
 type Hand = List<chart.Line> where it.size <= 4

@@ -12,6 +12,10 @@ pub type Fog = Int where 0 <= it <= 2
 pub fn mail_days(from: Port, to: Port) -> Int {
   claim result >= 1
 
+  // That's the fewest days in which it could cover the distance.
+  claim 3 * result >= chart.distance(from, to)
+  claim result == 1 or 3 * (result - 1) < chart.distance(from, to)
+
   max(chart.distance(from, to).ceil_div(mail_speed), 1)
 }
 
@@ -47,6 +51,10 @@ pub fn Post.collect(edit self, reader: Who, port: Port, today: Day) -> List<Lett
   }
 
   claim result.size + @envelopes.size == (old @envelopes).size
+  claim every letter: Letter {
+    result.count_of(letter) + @envelopes.count(each => each.letter == letter)
+      == (old @envelopes).count(each => each.letter == letter)
+  }
 
   waiting = @envelopes.filter(envelope => envelope.is_waiting_for(reader, port, today))
   @envelopes.retain(envelope => not envelope.is_waiting_for(reader, port, today))

@@ -1,10 +1,10 @@
-// What a day may do to one traveler. Only claims use this, so the game is checked against it and
-// shares none of it. Nothing here is given the other traveler.
+// What a day may do to the travelers and their letters. Only claims use this, so the game is
+// checked against it and shares none of it.
 import ./chart { Line, Port }
-import ./letters { Day }
+import ./letters { Day, Letter }
 import ./partner
-import ./post { Envelope }
-import ./traveler { Place, Storm, Traveler }
+import ./post { Envelope, Fog }
+import ./traveler { Draft, Place, Storm, Traveler }
 
 // Returns the traveler after boarding for a port, or as they were if there's none.
 pub fn after_sailing(me: Traveler, to: Port?, today: Day, storm: Storm) -> Traveler {
@@ -13,17 +13,44 @@ pub fn after_sailing(me: Traveler, to: Port?, today: Day, storm: Storm) -> Trave
   after
 }
 
-// Returns the partner after mailing the letter that it chose, if it chose one.
-pub fn after_writing(me: Traveler, today: Day) -> Traveler {
+// Returns the traveler after writing a letter, or as they were if there's none.
+pub fn after_writing(me: Traveler, draft: Draft?, today: Day) -> Traveler {
   var after = copy me
-  if partner.next_letter(me, today) is some(draft) { _ = after.write(draft, today) }
+  if draft is some(chosen) { _ = after.write(chosen, today) }
   after
 }
 
 // The partner writes what it chose to, and then sails where it chose to, and does nothing else.
 pub fn after_partners_turn(me: Traveler, today: Day, storm: Storm) -> Traveler {
-  written = after_writing(me, today)
+  written = after_writing(me, partner.next_letter(me, today), today)
   after_sailing(written, partner.next_port(written, today), today, storm)
+}
+
+// The post gains the letter that was just written, if there is one, and it's late by just the fog.
+pub spec fn is_mailed(
+  before: Traveler,
+  after: Traveler,
+  old_envelopes: [Envelope],
+  envelopes: [Envelope],
+  fog: Fog,
+) -> Bool {
+  if after.sent == before.sent { return envelopes == old_envelopes }
+  Envelope { letter, lands } = envelopes.last() else return false
+  after.sent == before.sent + [letter]
+    and envelopes[..envelopes.size - 1] == old_envelopes
+    and lands == letter.written + post.mail_days(letter.from, letter.to) + fog
+}
+
+pub spec fn copies_in(envelopes: [Envelope], letter: Letter) -> Int {
+  envelopes.count(envelope => envelope.letter == letter)
+}
+
+// The writer's letters are just those that the reader holds and those still in the post.
+pub spec fn is_accounted_for(writer: Traveler, reader: Traveler, envelopes: [Envelope]) -> Bool {
+  every letter: Letter {
+    in_post = if letter.writer == writer.who { copies_in(envelopes, letter) } else { 0 }
+    writer.sent.count_of(letter) == reader.received.count_of(letter) + in_post
+  }
 }
 
 // Whether this envelope is for this traveler, and both have reached the same port.

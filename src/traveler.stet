@@ -37,6 +37,7 @@ pub type Traveler {
   pub readonly sent: List<Letter> = [],
   pub readonly received: List<Letter> = [],
 }
+  claim every letter in @sent { letter.writer == @who }
 
 pub fn Traveler.new(who: Who, home: Port, sweethearts_home: Port, tickets: [Line]) -> Traveler {
   Traveler { who, sweethearts_home, place: :ashore(home), tickets: copy tickets }
