@@ -14,6 +14,25 @@ pub fn next_letter(me: Traveler, today: Day) -> Draft? uses nothing {
     if result is some(draft) { draft.card is :promise and draft.meeting == plan.meeting }
   }
 
+  // It doesn't leave an ask unanswered if it can come, or a meeting standing if it can't, so long
+  // as it's free to play the card.
+  claim if me.plan() is :standing(plan) and today < plan.meeting.day {
+    if me.can_keep(plan.meeting, today) {
+      is_asked = plan.writer != me.who and plan.card is :ask
+      (result is not none) == (is_asked and me.card_refusal(:promise, today) is none)
+    } else {
+      result is not none or me.card_refusal(:cancel, today) is not none
+    }
+  }
+
+  // It never sends its sweetheart to a meeting that it couldn't make in clear weather.
+  claim if result is some(draft) and draft.card is not :cancel { me.can_keep(draft.meeting, today) }
+
+  // It cancels only the plan that stands.
+  claim if result is some(draft) and draft.card is :cancel {
+    me.plan() is :standing(plan) and draft.meeting == plan.meeting
+  }
+
   here = try me.port()
   if today == last_day { return none }
   :standing(plan) = me.plan() else return proposal(me, here, today)
@@ -32,9 +51,14 @@ pub fn next_port(me: Traveler, today: Day) -> Port? uses nothing {
       and route.legs[0].to == port
   }
 
-  // It doesn't dawdle in port when that plan is its sweetheart's, and it has the tickets.
-  claim if me.place is :ashore(_) and me.plan() is :standing(plan) and plan.writer != me.who {
-    if me.route_to(plan.meeting.port) is some(route) { (result is none) == route.legs.is_empty() }
+  // It doesn't dawdle in port if it has the tickets, whoever made the plan. It stays only for the
+  // answer to its own ask, and only while it could leave tomorrow and still be a day early.
+  claim if me.place is :ashore(_) and me.plan() is :standing(plan) {
+    if me.route_to(plan.meeting.port) is some(route) {
+      is_own_ask = plan.writer == me.who and plan.card is :ask
+      can_wait = is_own_ask and today + 1 + route.days() <= plan.meeting.day - 1
+      (result is none) == (route.legs.is_empty() or can_wait)
+    }
   }
 
   if me.place is :at_sea(_) { return none }

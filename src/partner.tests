@@ -38,6 +38,20 @@ test "it answers an ask with a promise, and keeps a promise without a word" {
   expect next_letter(promised, 4) is none and next_port(promised, 4) == :jasper
 }
 
+test "having promised to come, it sets out the same day" {
+  var me = at_lorne(tickets, [letter_by(:you, 1, :ask, :gannet, 16)])
+  _ = me.write(next_letter(me, 4) else panic("it didn't answer"), 4)
+  expect next_port(me, 4) == :jasper
+}
+
+test "it writes to the port that your latest letter gave, though an older one came after it" {
+  me = at_lorne(tickets, [
+    Letter { ..letter_by(:you, 3, :ask, :gannet, 14), from: :dunlin },
+    letter_by(:you, 1, :promise, :haven, 9),
+  ])
+  expect next_letter(me, 6) == draft_for(:promise, :gannet, 14, :dunlin)
+}
+
 test "it puts off a meeting that it would be late for" {
   me = at_lorne(tickets, [letter_by(:you, 1, :promise, :gannet, 7)])
   expect next_letter(me, 4) == draft_for(:promise, :gannet, 10, :gannet)
