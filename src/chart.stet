@@ -54,8 +54,15 @@ pub const lanes: List<Lane> = [
   Lane { from: :lorne, to: :marram, line: :jade, days: 1 },
 ]
 
+// Whether this is one of the chart's lanes, in either direction.
+pub spec fn is_charted(lane: Lane) -> Bool {
+  lanes.has(lane) or lanes.has(Lane { ..lane, from: lane.to, to: lane.from })
+}
+
 // Returns the lanes that touch a port, each turned so that it leads away.
 pub fn lanes_from(port: Port) -> List<Lane> {
+  claim every lane: Lane { result.has(lane) == (lane.from == port and is_charted(lane)) }
+
   lanes.filter(lane => lane.from == port)
     + lanes.filter(lane => lane.to == port).map(lane => Lane { ..lane, from: port, to: lane.from })
 }
@@ -67,12 +74,38 @@ pub fn Route.days(self) -> Int { @legs.sum(leg => Int(leg.days)) }
 // Of two routes that take as long, the one that spends fewer tickets is better.
 fn Route.cost(self) -> (Int, Int) { (@days(), @legs.size) }
 
+// Whether these legs lead from one port to the other, and each spends a ticket of its own.
+pub spec fn is_trip(legs: [Lane], from: Port, to: Port, tickets: [Line]) -> Bool {
+  first = legs.first() else return from == to
+  spent = tickets.find(first.line) else return false
+  first.from == from
+    and is_charted(first)
+    and is_trip(legs[1..], first.to, to, tickets[..spent] + tickets[spent + 1..])
+}
+
 // Returns the quickest route that these tickets pay for. It has no legs if `from` is `to`.
 pub fn quickest_route(from: Port, to: Port, tickets: [Line]) -> Route? {
+  claim if result is some(route) { is_trip(route.legs, from, to, tickets) }
+
+  // It finds a route if there's any, and none is quicker.
+  claim every legs: List<Lane> {
+    if is_trip(legs, from, to, tickets) {
+      result is some(route) and route.legs.sum(leg => leg.days) <= legs.sum(leg => leg.days)
+    }
+  }
+
   if from == to { return Route {} }
 
   var routes = List<Route>()
-  for lane in lanes_from(from) {
+  choices = lanes_from(from)
+  for index, lane in choices {
+    invariant every route in routes { is_trip(route.legs, from, to, tickets) }
+    invariant every legs: List<Lane> {
+      if is_trip(legs, from, to, tickets) and choices[..index].has(legs[0]) {
+        any route in routes { route.legs.sum(leg => leg.days) <= legs.sum(leg => leg.days) }
+      }
+    }
+
     spent = tickets.find(lane.line) else continue
     rest = quickest_route(lane.to, to, tickets[..spent] + tickets[spent + 1..]) else continue
     routes.push(Route { legs: [lane] + rest.legs })

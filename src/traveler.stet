@@ -71,6 +71,8 @@ pub fn Traveler.belief(self) -> Belief {
 
 // Returns the quickest route from this port, or from the next one if the traveler is at sea.
 pub fn Traveler.route_to(self, port: Port) -> Route? {
+  claim if @place is :ashore(here) { result == chart.quickest_route(here, port, @tickets) }
+
   start = match @place {
     :ashore(here) => here
     :at_sea(voyage) => voyage.lane.to
@@ -90,6 +92,14 @@ pub fn Traveler.arrival(self, port: Port, today: Day) -> Int? {
 }
 
 pub fn Traveler.can_keep(self, meeting: Meeting, today: Day) -> Bool {
+  // A meeting can be kept just when the tickets buy some trip that gets there by its day.
+  claim if @place is :ashore(here) {
+    result == any legs: List<Lane> {
+      chart.is_trip(legs, here, meeting.port, @tickets)
+        and today + legs.sum(leg => leg.days) <= meeting.day
+    }
+  }
+
   @arrival(meeting.port, today) is some(day) and day <= meeting.day
 }
 
