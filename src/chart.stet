@@ -59,6 +59,12 @@ pub spec fn is_charted(lane: Lane) -> Bool {
   lanes.has(lane) or lanes.has(Lane { ..lane, from: lane.to, to: lane.from })
 }
 
+// So a port's name is enough to say which ship to board.
+pub proof fn one_lane_joins_two_ports(lane: Lane, other: Lane) {
+  require is_charted(lane), is_charted(other), lane.from == other.from, lane.to == other.to
+  claim lane == other
+}
+
 // Returns the lanes that touch a port, each turned so that it leads away.
 pub fn lanes_from(port: Port) -> List<Lane> {
   claim every lane: Lane { result.has(lane) == (lane.from == port and is_charted(lane)) }

@@ -62,6 +62,7 @@ pub fn Game.mail(edit self, draft: Draft) {
   require @ending() is none
   claim @you.received == old @you.received and identical(@partner, old @partner)
   claim if fails { identical(self, old self) }
+  claim succeeds == (old @you).may_write(draft, @today)
   claim identical(self, Game { ..old self, you: @you, post: @post })
   claim if succeeds { @you == rules.after_writing(old @you, draft, @today) }
   claim is_mailed(
@@ -80,6 +81,7 @@ pub fn Game.mail(edit self, draft: Draft) {
 pub fn Game.end_day(edit self, sails_to: Port?) {
   require @ending() is none
   claim if fails { identical(self, old self) }
+  claim fails == (sails_to is some(port) and not (old @you).may_board(port))
   claim @seed == old @seed and (fails or @today == old @today + 1)
 
   // Each traveler does just what they chose to, in their own weather.

@@ -20,6 +20,8 @@ const fogs: List<Fog> = [0, 0, 0, 0, 0, 0, 1, 1, 2, 2]
 pub data Fortune { storm: Storm, fog: Fog, ticket: Line? }
 
 pub fn fortune(seed: u32, who: Who, day: Day) -> Fortune {
+  claim (result.ticket is not none) == (day == payday)
+
   var rng = random.stream(seed, 2 * day + Int(who))
   Fortune {
     storm: pick(edit rng, storms),

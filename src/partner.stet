@@ -33,6 +33,8 @@ pub fn next_letter(me: Traveler, today: Day) -> Draft? uses nothing {
     me.plan() is :standing(plan) and draft.meeting == plan.meeting
   }
 
+  claim if result is some(draft) { me.may_write(draft, today) }
+
   here = try me.port()
   if today == last_day { return none }
   :standing(plan) = me.plan() else return proposal(me, here, today)
@@ -60,6 +62,8 @@ pub fn next_port(me: Traveler, today: Day) -> Port? uses nothing {
       (result is none) == (route.legs.is_empty() or can_wait)
     }
   }
+
+  claim if result is some(port) { me.may_board(port) }
 
   if me.place is :at_sea(_) { return none }
   :standing(plan) = me.plan() else return none

@@ -33,6 +33,10 @@ pub type Post { pub readonly envelopes: List<Envelope> = [] }
 pub fn Post.new() -> Post { Post {} }
 
 pub fn Post.mail(edit self, letter: Letter, fog: Fog) {
+  claim @envelopes.size == (old @envelopes).size + 1 and (old @envelopes).is_prefix_of(@envelopes)
+  claim @envelopes.last() is some(added)
+    and added.letter == letter
+    and added.lands == letter.written + mail_days(letter.from, letter.to) + fog
   claim @envelopes.map(each => each.letter) == (old @envelopes).map(each => each.letter) + [letter]
   claim every envelope in old @envelopes { @envelopes.has(envelope) }
 

@@ -39,6 +39,12 @@ pub type Traveler {
 }
   claim every letter in @sent { letter.writer == @who }
 
+  // Each card of the writing case is still in the hand, or was spent on one letter.
+  claim every card: Card {
+    @cards.count_of(card) + @sent.count(letter => letter.card == card)
+      == writing_case.count_of(card)
+  }
+
 pub fn Traveler.new(who: Who, home: Port, sweethearts_home: Port, tickets: [Line]) -> Traveler {
   Traveler { who, sweethearts_home, place: :ashore(home), tickets: copy tickets }
 }
@@ -105,11 +111,21 @@ pub fn Traveler.can_keep(self, meeting: Meeting, today: Day) -> Bool {
 
 // Returns the reason that this card can't be played today, if there is one.
 pub fn Traveler.card_refusal(self, card: Card, today: Day) -> Refusal? {
+  claim (result is none)
+    == (@place is :ashore(_)
+      and (every letter in @sent { letter.written != today })
+      and @cards.has(card)
+      and (card is not :cancel or @plan() is :standing(_)))
+
   if @place is :at_sea(_) { return :at_sea }
   if @sent.any(letter => letter.written == today) { return :written_today }
   if not @cards.has(card) { return :no_card }
   if card is :cancel and @plan() is not :standing(_) { return :nothing_to_cancel }
   none
+}
+
+pub spec fn Traveler.may_write(self, draft: Draft, today: Day) -> Bool {
+  @card_refusal(draft.card, today) is none and (draft.card is :cancel or draft.meeting.day > today)
 }
 
 // Nothing stops a traveler from promising more than their tickets allow.
@@ -122,6 +138,16 @@ pub fn Traveler.write(edit self, draft: Draft, today: Day) -> Letter {
 
   claim if succeeds { is_permutation(@cards + [result.card], old @cards) }
 
+  // The letter says what was drafted, and nothing changes but the cards and the letters sent.
+  claim if succeeds {
+    Draft { card: result.card, meeting: result.meeting, to: result.to } == draft
+      and @sent == old @sent + [result]
+  }
+
+  claim @who == old @who and @sweethearts_home == old @sweethearts_home
+  claim @place == old @place and @tickets == old @tickets and @received == old @received
+  claim succeeds == (old self).may_write(draft, today)
+
   if @card_refusal(draft.card, today) is some(refusal) { fail refusal }
   if draft.card is not :cancel and draft.meeting.day <= today { fail Refusal.too_soon }
   from = @port() else panic("a traveler at sea was allowed to write")
@@ -133,6 +159,15 @@ pub fn Traveler.write(edit self, draft: Draft, today: Day) -> Letter {
   letter
 }
 
+pub spec fn Traveler.may_board(self, to: Port) -> Bool {
+  any lane: Lane {
+    chart.is_charted(lane)
+      and @place == :ashore(lane.from)
+      and lane.to == to
+      and @tickets.has(lane.line)
+  }
+}
+
 // Sails for a neighboring port.
 pub fn Traveler.board(edit self, to: Port, today: Day, storm: Storm) {
   claim if fails { identical(self, old self) }
@@ -140,11 +175,27 @@ pub fn Traveler.board(edit self, to: Port, today: Day, storm: Storm) {
     @place is :at_sea(voyage)
       and old @place == :ashore(voyage.lane.from)
       and voyage.lane.to == to
+      and chart.is_charted(voyage.lane)
+      and voyage.left == today
+      and voyage.storm == storm
       and is_permutation(@tickets + [voyage.lane.line], old @tickets)
   }
 
+  claim identical(self, Traveler { ..old self, place: @place, tickets: @tickets })
+  claim succeeds == (old self).may_board(to)
+
   here = @port() else fail Refusal.at_sea
   lane = chart.lanes_from(here).first_where(lane => lane.to == to) else fail Refusal.no_ticket
+
+  // No other ship goes there, so no other ticket would do.
+  prove every other: Lane {
+    if chart.is_charted(other) and other.from == here and other.to == to { other == lane }
+  } by {
+    if chart.is_charted(other) and other.from == here and other.to == to {
+      chart.one_lane_joins_two_ports(lane, other)
+    }
+  }
+
   ticket = @tickets.find(lane.line) else fail Refusal.no_ticket
   _ = @tickets.remove(ticket)
   @place = :at_sea(Voyage { lane, left: today, storm })
