@@ -38,6 +38,7 @@ pub type Traveler {
   pub readonly received: List<Letter> = [],
 }
   claim every letter in @sent { letter.writer == @who }
+  claim letters.is_one_a_day(@sent)
 
   // Each card of the writing case is still in the hand, or was spent on one letter.
   claim every card: Card {
@@ -56,6 +57,8 @@ pub fn Traveler.port(self) -> Port? {
 pub fn Traveler.letters(self) -> List<Letter> { @sent + @received }
 
 pub fn Traveler.plan(self) -> Plan {
+  claim result == letters.current_plan(@sent + @received)
+
   // No plan that has been received is newer than the one that's followed.
   claim every letter in @received {
     letter.card is :cancel or match result {
@@ -68,9 +71,19 @@ pub fn Traveler.plan(self) -> Plan {
 }
 
 // Returns the sweetheart's most recently written letter, of those that have been collected.
-pub fn Traveler.latest_news(self) -> Letter? { @received.max_by(letter => letter.recency()) }
+pub fn Traveler.latest_news(self) -> Letter? {
+  claim match result {
+    none => @received.is_empty()
+    some(latest) => @received.has(latest)
+      and every other in @received { not letters.is_later(other, latest) }
+  }
+
+  @received.max_by(letter => letter.recency())
+}
 
 pub fn Traveler.belief(self) -> Belief {
+  claim result.plan == @plan()
+
   address = @latest_news().map(letter => letter.reply_port()) else @sweethearts_home
   Belief { plan: @plan(), address }
 }
