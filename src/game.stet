@@ -28,6 +28,7 @@ pub type Game {
 }
   claim @you.who is :you and @partner.who is :partner
   claim @pages.size == @today - 1
+  claim every index, page in @pages { page.day == index + 1 }
 
   // No letter is lost, forged or delivered twice.
   claim is_accounted_for(@you, @partner, @post.envelopes)
@@ -35,18 +36,31 @@ pub type Game {
 
 pub fn Game.new(seed: u32) -> Game {
   claim result.you.received.is_empty() and result.partner.received.is_empty()
+  claim result.today == 1 and result.seed == seed and result.post.envelopes.is_empty()
 
   (you, partner) = luck.deal(seed)
   Game { seed, you, partner, post: Post.new() }
 }
 
 pub fn Game.ending(self) -> Ending? {
+  claim every port: Port {
+    (result == :met(port)) == (@you.place == :ashore(port) and @partner.place == :ashore(port))
+  }
+
+  claim if result is not some(:met(_)) { (result is none) == (@today < last_day) }
+
   if @you.port() is some(port) and @partner.port() == port { return :met(port) }
   if @today == last_day { :missed } else { none }
 }
 
 // Returns a page for each day, but only once the game has ended.
 pub fn Game.story(self) -> List<Page>? {
+  claim (result is none) == (@ending() is none)
+  claim if result is some(pages) {
+    today = Page { day: @today, you: @you, partner: @partner, envelopes: @post.envelopes }
+    pages == @pages + [today]
+  }
+
   if @ending() is none { none } else { @pages + [@page()] }
 }
 
@@ -83,6 +97,9 @@ pub fn Game.end_day(edit self, sails_to: Port?) {
   claim if fails { identical(self, old self) }
   claim fails == (sails_to is some(port) and not (old @you).may_board(port))
   claim @seed == old @seed and (fails or @today == old @today + 1)
+
+  // The story gains a page for the day, and the earlier ones are never rewritten.
+  claim if succeeds { @pages == old @pages + [@evening()] }
 
   // Each traveler does just what they chose to, in their own weather.
   claim if succeeds {

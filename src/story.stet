@@ -42,6 +42,12 @@ pub fn diary(pages: [Page], index: Size, who: Who) -> List<Text> {
   lines
 }
 
+// A diary has no hindsight: it would read the same however the game had gone on.
+pub proof fn diary_ignores_later_days(pages: [Page], other: [Page], index: Size, who: Who) {
+  require index < pages.size, index < other.size, pages[..index + 1] == other[..index + 1]
+  claim diary(pages, index, who) == diary(other, index, who)
+}
+
 fn brief(letter: Letter) -> Text {
   "{letter.card.title}: {letter.meeting.port.title} by {letter.meeting.day}"
 }
