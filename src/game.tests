@@ -1,3 +1,6 @@
+// Puts your traveler into another game, whose secrets they can't know.
+pub fn with_you(game: Game, you: Traveler) -> Game { Game { ..game, you } }
+
 // What you try on one day. `lane` picks among the lanes out of your port.
 data Move { draft: Draft?, lane: u8? }
 

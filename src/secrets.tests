@@ -1,0 +1,89 @@
+// Plays whole games by their keys, beside a twin whose weather, partner and post are those of
+// another deal. Every screen has to be the same in both, down to its colors.
+import random
+import extra/term_ui as ui
+import extra/tui { Event, Run }
+import ./app { App, Mode, with_game }
+import ./game { Game, with_you }
+import ./letters { last_day }
+import ./view
+
+fn render(edit session: ui.Session, edit app: App) -> List<List<Run>> {
+  session.render((edit provider) => with ui.View = edit provider { view.show(edit app) }).runs()
+}
+
+// Returns the same player, on the same day of some other deal. `elsewhere` keeps that deal's game.
+fn twin_of(app: App, edit elsewhere: Game) -> App {
+  loop {
+    while elsewhere.today < app.game.today and elsewhere.ending() is none {
+      elsewhere.end_day(none)
+    }
+
+    twin = with_you(elsewhere, app.game.you)
+    if twin.today == app.game.today and twin.ending() is none { return with_game(app, twin) }
+    elsewhere = Game.new(elsewhere.seed +% 1)
+  }
+}
+
+// Half of the keys are Enter or Space, so that the days go by. None of them quits.
+fn next_key(session: ui.Session, edit rng: random.Rng) -> Event {
+  events =
+    session.active_events().filter(event => event is not :key(:char('y' | 'q' | 'A'..='M'), _))
+  onward = events.filter(event => event is :key(:enter | :char(' '), _))
+  others = events.filter(event => event is not :key(:char('a'..='m'), _))
+  choices = match rng.below(4) {
+    0 => events
+    1 => others
+    else => if onward.is_empty() { events } else { onward }
+  }
+
+  rng.choice(choices) else panic("no key does anything")
+}
+
+// Returns the day and the mode of each screen that was compared.
+fn compare_screens(seed: u32, size: (Int, Int)) -> List<(Int, Mode)> {
+  var app = App.new(seed), elsewhere = Game.new(seed +% 1000), rng = random.new(seed)
+  var session = ui.Session.new(size), twin_session = ui.Session.new(size)
+  var compared = List<(Int, Mode)>()
+  _ = render(edit session, edit app)
+  while app.game.ending() is none {
+    today = app.game.today
+    var twin = twin_of(app, edit elsewhere)
+    expect render(edit session, edit app) == render(edit twin_session, edit twin)
+
+    // Within a day, a key has the same effect too, so a refusal gives nothing away.
+    while app.game.today == today {
+      compared.push((today, app.mode))
+      key = next_key(session, edit rng)
+      session.send_event(key)
+      twin_session.send_event(key)
+      (screen, twin_screen) = (render(edit session, edit app), render(edit twin_session, edit twin))
+      expect twin.game.today == app.game.today
+
+      // So does the key that ends the day, unless the night brings different news or weather.
+      is_over = app.game.ending() is not none or twin.game.ending() is not none
+      has_same_news = not is_over and twin.game.you == app.game.you
+      if app.game.today == today or has_same_news { expect screen == twin_screen }
+    }
+  }
+
+  compared
+}
+
+test "on every day and in every mode, the screen shows only what your traveler knows" {
+  set_time_limit(120s)
+  compared = List.filled_by(12, seed => compare_screens(u32(seed), (80, 24))).flat_map(each => each)
+  for day in 1..last_day {
+    expect compared.any(((on, mode)) => on == day and mode is :sailing(_))
+  }
+
+  late = compared.filter(((day, _)) => day > 4).map(((_, mode)) => mode)
+  expect late.has(:help) and late.has(:postbag) and late.any(mode => mode is :sailing(some(_)))
+  expect late.any(mode => mode is :reading(_)) and late.any(mode => mode is :writing(_))
+}
+
+test "a large window gives nothing away either" {
+  expect not compare_screens(each(20, 21), (140, 40)).is_empty()
+}
+
+test "nor does any other deal" (seed: u32) { expect not compare_screens(seed, (80, 24)).is_empty() }
