@@ -1,6 +1,11 @@
 // Puts your traveler into another game, whose secrets they can't know.
 pub fn with_you(game: Game, you: Traveler) -> Game { Game { ..game, you } }
 
+// Replaces the first pages of a game's story with those of another.
+pub fn with_past(game: Game, past: [Page]) -> Game {
+  Game { ..game, pages: past + game.pages[past.size..] }
+}
+
 // What you try on one day. `lane` picks among the lanes out of your port.
 data Move { draft: Draft?, lane: u8? }
 

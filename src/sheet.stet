@@ -7,6 +7,9 @@ import ./traveler { Belief, Place }
 // On a narrower frame, a port is shown by its first letter.
 const columns_for_names = 60
 
+// A port's name can be followed by a heart and a question mark.
+const max_marks = 2
+
 pub table line_color(line: Line) -> Color {
   :coral => :red
   :jade  => :green
@@ -80,26 +83,13 @@ pub fn draw_fare(edit frame: Frame, lane: Lane) {
   frame.put(column, row, "{lane.line.suit}{lane.days}", Style { color: line_color(lane.line) })
 }
 
-// Draws a mark that's `done` days into a trip of `days`.
-fn draw_between(
-  edit frame: Frame,
-  from: Port,
-  to: Port,
-  done: Int,
-  days: Int,
-  mark: Str,
-  style: Style,
-) {
-  (column, row) = cell_between(frame, from, to, done, days)
-  frame.put(column, row, mark, style)
-}
-
 // Draws a letter if it's under way.
 pub fn draw_letter(edit frame: Frame, letter: Letter, lands: Int, today: Int) {
   (done, days) = (today - letter.written, lands - letter.written)
   style = Style { color: traveler_color(letter.writer), bold: true }
   if 0 < done < days {
-    draw_between(edit frame, letter.from, letter.to, done, days, "✉ ", style)
+    (column, row) = cell_between(frame, letter.from, letter.to, done, days)
+    frame.put(column, row, "✉ ", style)
   }
 }
 
@@ -121,21 +111,28 @@ pub fn draw_ports(edit frame: Frame, selected: Port?) {
   }
 }
 
+// Moves a ship aside if it would hide a port's name or marks, or seem to be in that port.
+fn clear_of_ports(frame: Frame, column: Int, row: Int) -> Int {
+  for port in Port.all {
+    (start, port_row) = label_start(frame, port)
+    (quay, end) = (start - 1, start + label(frame, port).size + max_marks)
+    if row == port_row and quay <= column < end {
+      return if column < cell(frame, port).0 { quay - 1 } else { end }
+    }
+  }
+
+  column
+}
+
 // Draws a traveler to the left of their port's name, or along their lane.
 pub fn draw_traveler(edit frame: Frame, who: Who, place: Place, today: Int) {
   style = Style { color: traveler_color(who), bold: true, reverse: true }
   match place {
     :at_sea(voyage) if voyage.left < today => {
       days = voyage.lands() - voyage.left
-      draw_between(
-        edit frame,
-        voyage.lane.from,
-        voyage.lane.to,
-        today - voyage.left,
-        days,
-        "@",
-        style,
-      )
+      (column, row) =
+        cell_between(frame, voyage.lane.from, voyage.lane.to, today - voyage.left, days)
+      frame.put(clear_of_ports(frame, column, row), row, "@", style)
     }
     :at_sea(voyage) => draw_traveler(edit frame, who, :ashore(voyage.lane.from), today)
     :ashore(port) => {

@@ -37,3 +37,25 @@ test "a ship that's under way is drawn clear of its port" {
   draw_traveler(edit frame, :you, :at_sea(Voyage { lane: chart.lanes[1], left: 1, storm: 0 }), 2)
   expect frame.text().count("@") == 1 and not frame.text().contains("@Alder")
 }
+
+test "a ship never hides the port that it's near, or that port's marks" {
+  size = each((38, 11), (58, 17), (60, 11), (80, 13), (120, 25))
+  storm = each(0, 1, 2)
+  for port in Port.all {
+    var marked = whole_chart(size)
+    plan = letter_by(:partner, 1, :promise, port, 9)
+    draw_belief(edit marked, :you, Belief { plan: :standing(plan), address: port })
+    for lane in chart.lanes_from(port) {
+      for heading in [lane, Lane { ..lane, from: lane.to, to: port }] {
+        voyage = Voyage { lane: heading, left: 1, storm }
+        for today in 1..voyage.lands() {
+          var frame = copy marked
+          draw_traveler(edit frame, :you, :at_sea(voyage), today)
+          (text, name) = (frame.text(), label(frame, port))
+          expect text.count("@") == 1 and text.contains("{name}♥?")
+          expect text.contains("@{name}") == (today == voyage.left and heading.from == port)
+        }
+      }
+    }
+  }
+}

@@ -1,0 +1,124 @@
+// These go through the whole view, so that they also cover which pages the replay is given.
+import random
+import extra/tui { Run }
+import ./app { App, with_game }
+import ./chart { Port }
+import ./game { Game, with_past }
+import ./letters { Card, Meeting, last_day }
+import ./partner
+import ./traveler { Draft, Traveler }
+import ./view
+
+// Plays a deal to its end, mostly as the partner would, but with some letters and trips at random.
+fn finished_game(seed: u32) -> Game {
+  var game = Game.new(seed), rng = random.new(seed)
+  while game.ending() is none {
+    port = Port.all[rng.below(Port.all.size)]
+    meeting = Meeting { port, day: min(game.today + 1 + rng.below(8), last_day) }
+    whim = Draft { card: Card.all[rng.below(3)], meeting, to: game.you.belief().address }
+    draft = if rng.below(4) == 0 { whim } else { partner.next_letter(game.you, game.today) }
+    if draft is some(chosen) {
+      game.mail(chosen) catch _ {}
+    }
+
+    sails_to = if rng.below(4) == 0 { port } else { partner.next_port(game.you, game.today) }
+    game.end_day(sails_to) catch _ { game.end_day(none) }
+  }
+
+  game
+}
+
+fn screen_of(game: Game, index: Size) -> Frame {
+  var app = with_game(App.new(0), game), session = ui.Session.new((80, 24))
+  app.mode = :replay(index, false)
+  session.render((edit provider) => with ui.View = edit provider { view.show(edit app) })
+}
+
+fn story_of(game: Game) -> List<Page> { game.story() else panic("the game hasn't ended") }
+
+const deals = 20
+
+test "a day is shown just the same if the game goes on quite differently" {
+  var stayed_home = Game.new(2)
+  while stayed_home.ending() is none { stayed_home.end_day(none) }
+  expect stayed_home.today == last_day
+
+  game = finished_game(u32(each(0..deals)))
+  pages = story_of(game)
+  for index in 0..pages.size - 1 {
+    spliced = with_past(stayed_home, pages[..index + 1])
+    expect screen_of(game, index).runs() == screen_of(spliced, index).runs()
+  }
+}
+
+// Returns the text of one traveler's panel, which takes half of the screen's width.
+fn panel_of(screen: Frame, who: Who) -> Text {
+  rows = screen.text().lines()[1..screen.rows - remark_rows - 1]
+  start = if who is :you { 0 } else { 40 }
+  rows.map(row => row.char_list()[start..start + 40].map(char => "{char}").join("")).join("\n")
+}
+
+fn initial(port: Port) -> Str { port.title[..1] }
+
+// The panel has to agree with what this traveler knew that evening, in its words and on its chart.
+fn expect_beliefs(panel: Str, me: Traveler, day: Int) {
+  (plan, address) = (me.plan(), me.belief().address)
+  expect panel.contains(match plan {
+    :unmade => "Believes: there's no plan yet"
+    :called_off(off) => "Believes: {off.meeting.port.title} is off"
+    :standing(past) if day > past.meeting.day => "Believes: overdue at {past.meeting.port.title}"
+    :standing(next) => "Believes: meet at {next.meeting.port.title} by day {next.meeting.day} "
+  })
+
+  other = if me.who is :you { "Robin" } else { "you" }
+  expect panel.contains("Expects mail to find {other} at {address.title}")
+  expect panel.count("?") == 1 and panel.replace("♥", "").contains("{initial(address)}?")
+  if plan is :standing(newest) {
+    expect panel.count("♥") == 1 and panel.contains("{initial(newest.meeting.port)}♥")
+  } else {
+    expect not panel.contains("♥")
+  }
+}
+
+fn expect_whereabouts(panel: Str, me: Traveler, day: Int) {
+  expect panel.count("@") == 1
+  expect match me.place {
+    :ashore(port) => panel.contains("At {port.title}") and panel.contains("@{initial(port)}")
+    :at_sea(voyage) => panel.contains(" for {voyage.lane.to.title}")
+      and panel.contains("Sails from {voyage.lane.from.title}") == (voyage.left == day)
+  }
+
+  for line in chart.Line.all {
+    expect panel.count(line.suit) == me.tickets.count(held => held == line)
+  }
+}
+
+test "each half of the screen shows where its traveler was that day, and what they believed" {
+  game = finished_game(u32(each(0..deals)))
+  pages = story_of(game)
+  for index, page in pages {
+    screen = screen_of(game, index)
+    expect screen.text().contains("Day {index + 1}/17") and not screen.text().contains("…")
+    for me in [page.you, page.partner] {
+      expect_beliefs(panel_of(screen, me.who), me, page.day)
+      expect_whereabouts(panel_of(screen, me.who), me, page.day)
+    }
+
+    is_last = index == pages.size - 1
+    is_won = game.ending() is some(:met(_))
+    expect screen.text().contains("You meet on day {page.day}.") == (is_last and is_won)
+    expect screen.text().contains("You never meet.") == (is_last and not is_won)
+  }
+}
+
+test "those games have both endings, and every kind of belief" {
+  games = List.filled_by(deals, seed => finished_game(u32(seed)))
+  expect games.any(game => game.ending() == :missed) and games.any(game => game.ending() != :missed)
+  who = each(Who.all)
+  pages = games.flat_map(game => story_of(game))
+  expect pages.any(page => page.traveler(who).plan() is :called_off(_))
+  expect pages.any(page => page.traveler(who).plan() is :standing(plan) and plan.writer != who)
+  expect pages.any(
+    page => page.traveler(who).plan() is :standing(plan) and plan.meeting.day < page.day
+  )
+}
