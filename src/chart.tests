@@ -14,6 +14,15 @@ test "a lane is the quickest way between its ends, in both directions" {
 
 expect distance(:alder, :alder) == 0 and distance(:alder, :lorne) == 8
 
+test "a distance is that of the best first lane, plus the distance from there" {
+  for from in Port.all {
+    for to in Port.all {
+      by_lane = lanes_from(from).map(lane => lane.days + distance(lane.to, to))
+      expect distance(from, to) == if from == to { 0 } else { by_lane.min() }
+    }
+  }
+}
+
 test "the route depends on the tickets" {
   expect stops(quickest_route(:alder, :gannet, [:amber, :jade])) == [:dunlin, :gannet]
   expect stops(quickest_route(:alder, :gannet, [:coral, :coral, :jade]))
