@@ -36,6 +36,13 @@ pub fn App.sail_toward(edit self, port: Port) {
 }
 
 pub fn App.end_day(edit self, sails_to: Port?, course: Port?) {
+  // The ending is shown as soon as there's one. Until then, the first new letter is opened.
+  claim if succeeds { (@mode is :ended) == (@game.ending() is not none) }
+  claim if succeeds and @game.ending() is none {
+    unread = old @game.you.received.size
+    (@mode is :reading(index) and index == unread) == (@game.you.received.size > unread)
+  }
+
   first_unread = @game.you.received.size
   @game.end_day(sails_to)
   has_arrived = @game.you.port() == course

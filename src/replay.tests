@@ -93,6 +93,31 @@ fn expect_whereabouts(panel: Str, me: Traveler, day: Int) {
   }
 }
 
+// The diary has a line for each letter read and mailed that day, and the chart has those at sea.
+fn expect_letters(panel: Str, page: Page, who: Who, read_before: Int) {
+  me = page.traveler(who)
+  collected = me.received[read_before..]
+  if collected.size > 2 {
+    expect panel.contains("Reads {collected.size} letters")
+  } else {
+    expect panel.count("Reads ") == collected.size
+    expect collected.all(
+      letter => panel.contains("Reads day {letter.written}'s {letter.card.title}")
+    )
+  }
+
+  mailed = me.sent.filter(letter => letter.written == page.day)
+  expect panel.count("Mails ") == mailed.size
+  expect mailed.all(
+    letter => panel.contains("Mails {letter.card.title}: {letter.meeting.port.title}")
+  )
+
+  // A port or a ship can cover a letter, so the chart may show fewer.
+  expect panel.count("✉") <= page.envelopes.count(envelope => {
+    envelope.letter.writer == who and envelope.letter.written < page.day < envelope.lands
+  })
+}
+
 test "each half of the screen shows where its traveler was that day, and what they believed" {
   game = finished_game(u32(each(0..deals)))
   pages = story_of(game)
@@ -102,12 +127,45 @@ test "each half of the screen shows where its traveler was that day, and what th
     for me in [page.you, page.partner] {
       expect_beliefs(panel_of(screen, me.who), me, page.day)
       expect_whereabouts(panel_of(screen, me.who), me, page.day)
+      read_before = if index == 0 { 0 } else { pages[index - 1].traveler(me.who).received.size }
+      expect_letters(panel_of(screen, me.who), page, me.who, read_before)
     }
+
+    expect screen.text().contains(story.remarks(page)[0])
+    is_crossing = Who.all
+        .map(who => {
+          page.envelopes.count(
+            envelope => envelope.letter.writer == who and envelope.lands > page.day
+          )
+        })
+        .min()
+      != 0
+    expect story.remarks(page).has("Your letters are crossing at sea.") == is_crossing
 
     is_last = index == pages.size - 1
     is_won = game.ending() is some(:met(_))
     expect screen.text().contains("You meet on day {page.day}.") == (is_last and is_won)
     expect screen.text().contains("You never meet.") == (is_last and not is_won)
+  }
+}
+
+// Counts the cells that are drawn in bold in this traveler's color, and are part of a lane.
+fn wake_size(screen: Frame, who: Who) -> Int {
+  ink = Style { color: sheet.traveler_color(who), bold: true }
+  screen.runs()
+    .flat_map(row => row.filter(run => run.style == ink))
+    .sum(run => { run.text.char_list().count(char => char is '⠁'..='⣿') })
+}
+
+test "a chart has a wake from the day that its traveler first sails, and not before" {
+  game = finished_game(u32(each(0..5)))
+  pages = story_of(game)
+  for index in 0..pages.size {
+    screen = screen_of(game, index)
+    for who in Who.all {
+      has_sailed = pages[..index + 1].any(page => page.traveler(who).place is :at_sea(_))
+      expect (wake_size(screen, who) > 0) == has_sailed
+    }
   }
 }
 

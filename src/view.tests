@@ -1,5 +1,9 @@
 // A Session runs the view with no terminal.
+import ./app { with_game }
+import ./game { Game, with_you }
 import ./luck
+import ./partner
+import ./traveler { Traveler }
 
 fn render(edit session: ui.Session, edit app: App) -> Text {
   session.render((edit provider) => with ui.View = edit provider { show(edit app) }).text()
@@ -58,6 +62,50 @@ test "a letter that's been read is listed under the chart, and in the postbag" {
   expect screen.contains("♥ Day 1  Robin  Ask: Gannet by day 13       Marram → Alder")
 }
 
+// You're kept away until several of Robin's letters are waiting at home, and are then put there.
+fn before_several_letters() -> App {
+  dealt = Game.new(0)
+  away = if dealt.you.port() == :brine { Port.alder } else { Port.brine }
+  var game = with_you(dealt, Traveler.new(:you, away, dealt.you.sweethearts_home, []))
+  while game.today < 15 { game.end_day(none) }
+  with_game(App.new(0), with_you(game, dealt.you))
+}
+
+fn type_keys(edit app: App, keys: Str) -> Text {
+  var session = ui.Session.new((80, 24))
+  session.send_keys(keys, uses_alt: false)
+  render(edit session, edit app)
+}
+
+test "letters that are collected together each open in turn" {
+  var app = before_several_letters()
+  var screen = type_keys(edit app, " ")
+  collected = copy app.game.you.received
+  expect collected.size >= 2
+  for letter in collected {
+    expect screen.contains("written at {letter.from.title} on day {letter.written}")
+    expect screen.contains("be at {letter.meeting.port.title} by day {letter.meeting.day}")
+    screen = type_keys(edit app, "\r")
+  }
+
+  expect app.mode == :sailing(none)
+}
+
+test "the newest letter is listed first, and only its plan has the heart" {
+  keys = "1h\r\r\r" + until_first_letter + "\r2d\r\r\r"
+  screen = screen_after(keys + each("", "r"))
+  [newest, yours, robins] =
+    screen.lines().filter(line => line.contains(" → ")) else panic("{screen}")
+  expect newest.contains("♥ Day") and newest.contains("Ask: Dunlin")
+  expect yours.contains("  Day 1  You    Promise: Haven") and robins.contains("  Day 1  Robin  Ask")
+}
+
+test "the chart's marks follow your letters" {
+  expect screen_after(until_first_letter + "\r").contains("Gannet♥")
+  expect screen_after(until_first_letter + "\r2d\r\r\r").contains("Dunlin♥")
+  expect not screen_after(until_first_letter + "\r3\r").contains("♥")
+}
+
 test "a letter isn't seen by someone who has left its port" {
   expect after_typing(deal, "d\r" + until_first_letter).0.game.you.received.is_empty()
 }
@@ -88,6 +136,13 @@ test "a cancel names the plan that stands, and needs one" {
   expect screen_after(until_first_letter + "\r3\r").contains("Gannet by day 13 is off.")
 }
 
+test "no key makes a cancel name another meeting" {
+  move = each("", "\x1b[A", "\x1b[B")
+  change = each("h", left, right)
+  [cancel] = sent_after("{until_first_letter}\r3{move}{change}\r") else panic("it wasn't mailed")
+  expect cancel.meeting == letters.Meeting { port: :gannet, day: 13 }
+}
+
 test "a card is refused at sea, and after the day's letter" {
   expect screen_after("d\r1").contains("wait until you land")
   expect screen_after("1\r\r\r2").contains("only one letter a day")
@@ -98,6 +153,30 @@ const winning_keys = "1h\r\r\r\r \r" + " ".repeat(10)
 
 test "the game ends with the meeting, and Space can't skip past that" {
   expect screen_after(winning_keys).contains("There's Robin, on the quay at Haven!")
+}
+
+test "the ending comes up on the morning that you meet, and names the port and the day" {
+  var wins = Set<Text>()
+  for seed in 0..40 {
+    var app = App.new(u32(seed))
+    while app.game.ending() is none {
+      expect app.mode is not :ended
+      if partner.next_letter(app.game.you, app.game.today) is some(draft) { app.mail(draft) }
+      app.end_day(partner.next_port(app.game.you, app.game.today), none)
+    }
+
+    (screen, today) = (type_keys(edit app, ""), app.game.today)
+    expect app.mode is :ended
+    if app.game.ending() is some(:met(port)) {
+      expect screen.contains("on the quay at {port.title}! You meet on day {today}.")
+      wins.add(port.title)
+      wins.add("day {today}")
+    } else {
+      expect screen.contains("You never meet.") and today == letters.last_day
+    }
+  }
+
+  expect ["Gannet", "Haven", "day 6", "day 17"].all(win => wins.has(win))
 }
 
 test "the replay shows both journeys, with the beliefs of the day" {
