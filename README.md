@@ -21,15 +21,24 @@ It needs a UTF-8 terminal of at least 80 columns by 24 rows. The first screen ha
 For a first win, try deal 2. Press Enter to leave the rules, then `1`, `h` and Enter three times to promise Haven. Sail both legs with Enter, passing the days with Space, and wait there.
 
 ## What's proved
-- Nobody reads a letter until it has landed and they're ashore at the port on its envelope. On that morning they get it, and until then it stays in the post. No letter lands on the day that it's written, or sooner than its distance allows. The distances, and the handing of each new letter to the post, are only tested.
-- The plan that a traveler goes by is the most recently written promise or ask that they know of, unless a later letter cancels it. The order of the letters makes no difference, given that nobody writes twice in a day, which is refused.
-- Robin chooses to sail only by the first leg of the route to that plan, and never writes a different plan while able to keep it. Finding routes and arrival days is only tested, and so is the code that carries out Robin's choices.
-- Boarding a ship spends one ticket of its line, and writing spends one card of its kind. A move that's refused spends nothing.
+These hold for every deal and every way of playing it. The proofs are about calls that return, so they don't rule out a panic.
+
+- **Nobody reads a letter early.** A traveler gets a letter only when it has landed and they're ashore at the port on its envelope, and gets it on the first such morning.
+- **No letter is lost, forged or delivered twice.** Each one that's written is either in the post or in its reader's hands, and there are no others. It lands after a third of its distance, rounded up and at least a day, plus that day's fog for its writer. The distances and the odds of fog are only tested.
+- **Robin doesn't peek.** In any two games where Robin has the same hand, place, letters and luck, Robin does the same that day, whatever you hold and wherever you go. Robin wakes up the same too, unless handed different letters.
+- **The newest plan wins.** A traveler goes by the most recently written promise or ask that they know of, unless a later letter cancels it. Had Robin's letters come in any other order, Robin would believe the same and choose the same ship. That Robin would also write the same letter is only tested.
+- **Robin acts on that plan.** Robin sails only by the first leg of the route to it, and does so at once if the tickets reach it, whoever wrote it. The exception is Robin's own ask, where Robin waits for an answer while there's time to spare. The game carries out just what Robin chose, and those choices are always legal.
+- **Robin writes in good faith.** Robin never writes a different plan while able to keep the newest, never proposes a meeting that the tickets couldn't make in clear weather, and cancels only the plan that stands. If a meeting is still ahead and Robin is free to play the card, an ask that can be kept gets a promise, and a meeting that can't be kept gets a cancel or another letter. Which port and day Robin proposes, and where the letter is sent, are only tested.
+- **A route is the quickest that the tickets buy,** and one is found whenever there is one.
+- **Every move is paid for.** Boarding spends one ticket for a lane on the chart, and writing spends one card of its kind. A legal move is never refused, and a refused one changes nothing. Overnight, a ship lands if it's due, each traveler draws one ticket on day 12, and nothing else changes but the letters.
+- **The ending is true.** The game is won just when you're both ashore in one port, and is otherwise lost on day 17. The story has a page for each day, which holds both travelers as they were, and is never rewritten. The replay's diary for a day doesn't depend on any later page. Drawing all of this on the screen is only tested.
 
 ## What's only tested
-- Robin doesn't peek. The code that chooses is given only Robin's own traveler and the date. A test also changes your tickets and moves, and checks that Robin does the same until a letter arrives.
-- The screen gives nothing away. The compiler keeps Robin's traveler and the post private to the game, which hands them out only after the ending.
-- When the game ends, what the replay says, and that every screen fits.
+- **The screen gives nothing away.** Whole games are played by their keys, beside a twin that has your traveler but another deal's Robin, post and weather. Every screen has to match. The compiler also keeps Robin's traveler and the post private to the game, and lets only the game work out the deal and the weather.
+- **The replay has no hindsight.** Over 20 games, each day's screen stays the same when the later days are swapped for another game's. Its words and marks are also compared with what each traveler knew that day.
+- That each key makes the move that it names, that letters collected during play are each opened, that a cancel of yours names the plan that stands, and that every screen fits.
+- The opening hands, the odds of storms and fog, and that your storms are no clue to Robin's weather.
 - The balance. Over 200 deals, a computer player in your seat wins under 5% by staying home, 20 to 50% by following Robin's letters in silence, and over 70% by writing too.
 
-That Robin's own moves are legal is tested, and checked on every turn.
+## What's checked as it runs
+Nobody moves once the game has ended. The game panics if it's asked to.

@@ -1,5 +1,6 @@
-// What a day may do to the travelers and their letters. Only claims use this, so the game is
-// checked against it and shares none of it.
+// What a day may do to the travelers and their letters. Only claims use this, so keep it apart from
+// the game that it checks. It relies on `write`, `board` and `mail_days`, which have their own
+// claims.
 import ./chart { Line, Port }
 import ./letters { Day, Letter }
 import ./partner
