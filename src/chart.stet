@@ -69,6 +69,12 @@ pub proof fn one_lane_joins_two_ports(lane: Lane, other: Lane) {
 pub fn lanes_from(port: Port) -> List<Lane> {
   claim every lane: Lane { result.has(lane) == (lane.from == port and is_charted(lane)) }
 
+  // Naming the lane that was turned saves the prover a long search.
+  prove every lane: Lane {
+    turned = Lane { ..lane, from: lane.to, to: lane.from }
+    if lane.from == port and lanes.has(turned) { lanes.filter(each => each.to == port).has(turned) }
+  }
+
   lanes.filter(lane => lane.from == port)
     + lanes.filter(lane => lane.to == port).map(lane => Lane { ..lane, from: port, to: lane.from })
 }
