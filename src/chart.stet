@@ -69,14 +69,18 @@ pub proof fn one_lane_joins_two_ports(lane: Lane, other: Lane) {
 pub fn lanes_from(port: Port) -> List<Lane> {
   claim every lane: Lane { result.has(lane) == (lane.from == port and is_charted(lane)) }
 
-  // Naming the lane that was turned saves the prover a long search.
-  prove every lane: Lane {
+  leading_away(lanes, port)
+}
+
+// This takes the lanes as a parameter so that its proof doesn't have to go through the whole chart.
+fn leading_away(among: [Lane], port: Port) -> List<Lane> {
+  claim every lane: Lane {
     turned = Lane { ..lane, from: lane.to, to: lane.from }
-    if lane.from == port and lanes.has(turned) { lanes.filter(each => each.to == port).has(turned) }
+    result.has(lane) == (lane.from == port and (among.has(lane) or among.has(turned)))
   }
 
-  lanes.filter(lane => lane.from == port)
-    + lanes.filter(lane => lane.to == port).map(lane => Lane { ..lane, from: port, to: lane.from })
+  among.filter(lane => lane.from == port)
+    + among.filter(lane => lane.to == port).map(lane => Lane { ..lane, from: port, to: lane.from })
 }
 
 pub data Route { legs: List<Lane> = [] }
