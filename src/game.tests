@@ -167,3 +167,14 @@ test "your partner turns to your plan on the day that it reads it, and you meet 
   while game.ending() is none { game.end_day(partner.next_port(game.you, game.today)) }
   expect game.ending() == :met(:haven)
 }
+
+// You ask for Haven by day 10, and your partner promises to come. Storms then keep it at sea until
+// day 11, when it lands at Gannet, a day's sail away.
+test "your partner still comes to where you're waiting if storms make it miss the day" {
+  var game = Game.new(601)
+  game.mail(Draft { card: :ask, meeting: letters.Meeting { port: :haven, day: 10 }, to: :lorne })
+  while game.today < 11 { game.end_day(partner.next_port(game.you, game.today)) }
+  expect game.you.port() == :haven and game.partner.port() == :gannet
+  while game.ending() is none { game.end_day(none) }
+  expect game.ending() == :met(:haven)
+}

@@ -57,6 +57,11 @@ test "it puts off a meeting that it would be late for" {
   expect next_letter(me, 4) == draft_for(:promise, :gannet, 10, :gannet)
 }
 
+test "it puts off a meeting whose day has come, if it hasn't got there yet" {
+  me = at_lorne(tickets, [letter_by(:you, 1, :ask, :jasper, each(2, 4))])
+  expect next_letter(me, 4) == draft_for(:promise, :jasper, 8, :alder)
+}
+
 test "it cancels a meeting that's out of reach, stays put, and proposes another next day" {
   var me = at_lorne(tickets, [letter_by(:you, 1, :promise, :haven, 12)])
   expect next_letter(me, 4) == draft_for(:cancel, :haven, 12, :haven)
