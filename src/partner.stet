@@ -25,6 +25,18 @@ pub fn next_letter(me: Traveler, today: Day) -> Draft? uses nothing {
     }
   }
 
+  // Being late is no reason to leave its sweetheart waiting. Until it gets to the plan's port, it
+  // keeps to that port if the tickets reach it before the game ends, and it's free to say when.
+  claim if me.plan() is :standing(plan) and me.port() != plan.meeting.port {
+    can_come = me.can_keep(Meeting { port: plan.meeting.port, day: last_day }, today)
+    if today < last_day and can_come and me.card_refusal(:promise, today) is none {
+      match result {
+        none => me.can_keep(plan.meeting, today)
+        some(draft) => draft.card is :promise and draft.meeting.port == plan.meeting.port
+      }
+    }
+  }
+
   // It never sends its sweetheart to a meeting that it couldn't make in clear weather.
   claim if result is some(draft) and draft.card is not :cancel { me.can_keep(draft.meeting, today) }
 
