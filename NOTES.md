@@ -23,7 +23,7 @@
 - A cancel always names the plan that stands in your own letters.
 - Travelers meet, and collect letters, in the morning. Passing at sea doesn't count, and any port or day will do, whatever was planned. The game is lost if they're apart on the morning of day 17.
 - Robin mails to the meeting's port if your latest letter is a promise, to its postmark if it's another card, and to your home if there's none.
-- Robin answers an ask with a promise, and doesn't answer a promise. If the tickets would get there late, Robin promises a later day. If they don't reach, Robin cancels and proposes another port the next day. Each of those needs the card, and with no cards Robin still heads for the newest plan if the tickets reach it.
+- Robin answers an ask with a promise, and doesn't answer a promise. If the tickets would get there late, Robin promises a later day, even if the meeting's day has gone by. If they don't reach it by day 17, or Robin has no promise left, Robin cancels and proposes again the next day. Once the meeting's day has come, Robin skips the cancel. Each of those needs the card, and with no cards Robin still heads for the newest plan if the tickets reach it.
 - After asking, Robin waits for the answer as long as the trip allows, and then goes anyway. Robin waits at a meeting through its day, and then proposes another.
 - Robin's first proposal is about halfway. Later ones are as near to you as the tickets allow, and avoid ports that have fallen through.
 - Nothing is saved, so quitting a game that's under way asks first.

@@ -51,7 +51,9 @@ pub fn next_letter(me: Traveler, today: Day) -> Draft? uses nothing {
   if today == last_day { return none }
   :standing(plan) = me.plan() else return proposal(me, here, today)
   if me.can_keep(plan.meeting, today) { return acceptance(me, plan, today) }
-  if plan.meeting.day <= today { return proposal(me, here, today) }
+
+  // It's at the right port, and the day has gone by with no sign of its sweetheart.
+  if here == plan.meeting.port and plan.meeting.day < today { return proposal(me, here, today) }
   postponement(me, plan, today) else apology(me, plan, today) else proposal(me, here, today)
 }
 
@@ -104,8 +106,9 @@ fn postponement(me: Traveler, plan: Letter, today: Day) -> Draft? {
   Draft { card: :promise, meeting, to: me.belief().address }
 }
 
+// Once a meeting's day has come, it's too late to call it off.
 fn apology(me: Traveler, plan: Letter, today: Day) -> Draft? {
-  if not can_play(me, :cancel, today) { return none }
+  if plan.meeting.day <= today or not can_play(me, :cancel, today) { return none }
   Draft { card: :cancel, meeting: plan.meeting, to: me.belief().address }
 }
 

@@ -62,6 +62,12 @@ test "it puts off a meeting whose day has come, if it hasn't got there yet" {
   expect next_letter(me, 4) == draft_for(:promise, :jasper, 8, :alder)
 }
 
+test "it proposes afresh if it has waited out the day, or can't reach a meeting that's due" {
+  (port, day) = each((Port.lorne, 3), (Port.haven, 4))
+  me = at_lorne(tickets, [letter_by(:you, 1, :ask, port, day)])
+  expect next_letter(me, 4) == draft_for(:promise, :gannet, 13, :alder)
+}
+
 test "it cancels a meeting that's out of reach, stays put, and proposes another next day" {
   var me = at_lorne(tickets, [letter_by(:you, 1, :promise, :haven, 12)])
   expect next_letter(me, 4) == draft_for(:cancel, :haven, 12, :haven)
