@@ -218,6 +218,10 @@ test "q asks first while a game is under way" {
   expect session.has_quit() == quits
 }
 
+test "q asks first on day 1 too, once you've mailed a letter" {
+  expect screen_after("1h\r\r\rq").contains("Give up on Robin?")
+}
+
 test "any keys can be pressed, and every screen fits" (seed: u32, choices: [u8; 120]) {
   var app = App.new(seed), session = ui.Session.new((80, 24))
   _ = render(edit session, edit app)
