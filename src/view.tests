@@ -222,6 +222,22 @@ test "q asks first on day 1 too, once you've mailed a letter" {
   expect screen_after("1h\r\r\rq").contains("Give up on Robin?")
 }
 
+// Each is a whole move, a part of one, or a key that only looks.
+const steps: List<Text> = [
+  "1\r\r\r", "2g\r\r\r", "3\r", "d\r", "j\r", " ", "\r", "1", "h", "r", "?",
+]
+
+type Step = Size where it < steps.size
+type Steps = List<Step> where it.size <= 8
+
+test "q quits unasked just when there's no play to lose" (seed: u32, chosen: Steps) {
+  keys = chosen.map(step => steps[step]).join("")
+  var app = App.new(seed), session = ui.Session.new((80, 24))
+  session.send_keys(keys + "q", uses_alt: false)
+  _ = render(edit session, edit app)
+  expect session.has_quit() == (app.game == Game.new(seed) or app.game.ending() is not none)
+}
+
 test "any keys can be pressed, and every screen fits" (seed: u32, choices: [u8; 120]) {
   var app = App.new(seed), session = ui.Session.new((80, 24))
   _ = render(edit session, edit app)
