@@ -26,4 +26,4 @@
 - Robin answers an ask with a promise, and doesn't answer a promise. If the tickets would get there late, Robin promises a later day, even if the meeting's day has gone by. If they don't reach it by day 17, or Robin has no promise left, Robin cancels and proposes again the next day. Once the meeting's day has come, Robin skips the cancel. Each of those needs the card, and with no cards Robin still heads for the newest plan if the tickets reach it.
 - After asking, Robin waits for the answer as long as the trip allows, and then goes anyway. Robin waits at a meeting through its day, and then proposes another.
 - Robin's first proposal is about halfway. Later ones are as near to you as the tickets allow, and avoid ports that have fallen through.
-- Nothing is saved, so quitting a game that's under way asks first.
+- Nothing is saved, so q asks first from your first letter or day's end until the game is over. Ctrl-C doesn't ask.

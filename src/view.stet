@@ -60,7 +60,8 @@ fn show_mode(edit app: App) {
 // A game that's under way would be lost, and q is next to a, so this asks first.
 fn offer_quit(edit app: App) {
   if ui.is_pressed(:char('q'), help: "quit") {
-    is_under_way = app.game.today > 1 and app.game.ending() is none
+    has_begun = app.game.today > 1 or not app.game.you.sent.is_empty()
+    is_under_way = has_begun and app.game.ending() is none
     if is_under_way { app.is_confirming_quit = true } else { ui.quit() }
   }
 
