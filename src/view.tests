@@ -201,6 +201,12 @@ test "the replay plays by itself and stops at the end, and the arrows step throu
   expect screen_after("{winning_keys}\r{left}{right}{right}").contains("Day 3/17")
 }
 
+test "the replay's line about unread letters fits, when they lie at eight ports" {
+  letters_keys = "1\r\rk\r 3f\r 1\r\re\r 3i\r 1\r\rl\r 2\r\rc\r 2\r\rh\r"
+  screen = screen_after("d\r {letters_keys}{" ".repeat(8)}\r{right.repeat(13)}")
+  expect screen.contains("8 letters lie unread") and not screen.contains("…")
+}
+
 test "s starts the same deal again" {
   expect after_typing(deal, winning_keys + each("s", "\rs")).0 == App.new(deal)
 }
