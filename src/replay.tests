@@ -180,3 +180,25 @@ test "those games have both endings, and every kind of belief" {
     page => page.traveler(who).plan() is :standing(plan) and plan.meeting.day < page.day
   )
 }
+
+// Plays every card as soon as it can, each to a port of its own, to give the replay the most to
+// say.
+fn scattered_game(seed: u32) -> Game {
+  var game = Game.new(seed), rng = random.new(seed), addresses = copy Port.all
+  rng.shuffle(edit addresses)
+  while game.ending() is none {
+    meeting = Meeting { port: Port.all[rng.below(Port.all.size)], day: last_day }
+    for card in Card.all.reversed() {
+      game.mail(Draft { card, meeting, to: addresses[game.you.sent.size] }) catch _ {}
+    }
+
+    game.end_day(partner.next_port(game.you, game.today))
+  }
+
+  game
+}
+
+test "every day of the replay fits, however many letters go astray" {
+  game = scattered_game(u32(each(0..deals)))
+  for index in 0..game.today { expect not screen_of(game, index).text().contains("…") }
+}
