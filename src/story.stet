@@ -8,6 +8,9 @@ import ./words { partner_name }
 // Any more letters than this, read on one day, are summed up in a line.
 const max_listed = 2
 
+// Any more ports than this may not fit on a line, so they're counted instead of named.
+const max_named_ports = 6
+
 pub fn outcome(ending: Ending, day: Day) -> Text {
   match ending {
     :met(port) => "♥ There's {partner_name}, on the quay at {port.title}! You meet on day {day}."
@@ -113,6 +116,7 @@ fn agreement(yours: Meeting?, theirs: Meeting?) -> Text {
 }
 
 fn unread(waiting: [Envelope]) -> Text {
-  ports = Set.of(waiting.map(envelope => envelope.letter.to)).map(port => port.title).join(", ")
-  "{waiting.size.with_noun("letter lies", "letters lie")} unread at {ports}."
+  ports = Set.of(waiting.map(envelope => envelope.letter.to)).map(port => port.title)
+  places = if ports.size > max_named_ports { "{ports.size} ports" } else { ports.join(", ") }
+  "{waiting.size.with_noun("letter lies", "letters lie")} unread at {places}."
 }

@@ -204,7 +204,7 @@ test "the replay plays by itself and stops at the end, and the arrows step throu
 test "the replay's line about unread letters fits, when they lie at eight ports" {
   letters_keys = "1\r\rk\r 3f\r 1\r\re\r 3i\r 1\r\rl\r 2\r\rc\r 2\r\rh\r"
   screen = screen_after("d\r {letters_keys}{" ".repeat(8)}\r{right.repeat(13)}")
-  expect screen.contains("8 letters lie unread") and not screen.contains("…")
+  expect screen.contains("8 letters lie unread at 8 ports.") and not screen.contains("…")
 }
 
 test "s starts the same deal again" {
