@@ -1,9 +1,11 @@
 # Notes
 
 ## Open questions about the spec
-- **Do the partner's own letters count as plans?** We say yes. If the partner wrote a plan on day 5, and then reads one that you wrote on day 3, it keeps its own. Both travelers can then settle crossed letters by the same rule, which is to look at the dates.
+- **Do the partner's own letters count as plans?** We say yes. If the partner wrote a plan on day 5, and then reads one that you wrote on day 3, it keeps its own. Both travelers can then settle crossed letters by the same rule, which is to look at the dates. The cost is that when your letters arrive can decide which plan wins. In deal 36, ask for Fulmar on day 1 and promise Haven on day 2, both by day 14. Fog holds up the promise until Robin has turned down Fulmar and asked for Gannet, so Robin ignores it. The alternative is that Robin follows your latest plan whenever it arrives, and breaks any that it has mailed since.
+- **Must every deal be winnable?** We say no. Robin may spend tickets before any letter could arrive, and so lose the only port that you both reach. Deal 101 is lost that way, whatever you do. A search of simple strategies found no win in 22 of the first 3,000 deals. The alternative is to deal those again, which changes the hands that their numbers give.
 - **Which is newer, of two letters written on the same day?** Yours.
 - **What does a cancel call off?** Only the meeting that it names. An older plan doesn't come back.
+- **Should a plotted course outlast a look at something else?** Today it's cleared when you open a letter, the list of letters or the rules, discard a letter, or mail one that isn't a promise you can keep. You then press the port's letter again. The alternative is to keep it, but then one Enter too many could put a letter away and sail.
 
 ## Rules that must always hold
 1. Nobody reads a letter before it and they are in the same port.
@@ -16,7 +18,7 @@
 
 ## Other rules that a player would notice
 - Each traveler starts with three tickets, three promises, two asks and two cancels, and draws one more ticket on day 12. Cards aren't replaced.
-- The opening hands always reach some port in common, and never the other's home. In about three deals of four, you can't keep Robin's first proposal. Weather can still spoil a deal.
+- The opening hands always reach some port in common, and never the other's home. In about three deals of four, you can't keep Robin's first proposal. Weather, or Robin's first moves, can still spoil a deal.
 - A storm adds 1 or 2 days to three voyages in ten, and you're told as you leave port.
 - Mail covers three days of sailing in one, and takes at least a day. Fog adds 1 or 2 days to four letters in ten, and nobody is told.
 - A traveler mails at most one letter a day, only in port, and may sail on the same day. You may promise a meeting that you can't keep.

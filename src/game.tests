@@ -109,6 +109,21 @@ test "when fog holds up your first letter, your partner keeps to the second" {
   expect game.partner.plan() == :standing(game.you.sent[1])
 }
 
+// This is the first open question in NOTES.md.
+test "when fog holds up your second letter, a plan that your partner makes meanwhile overrules it" {
+  var game = Game.new(36)
+  for (card, port) in [(letters.Card.ask, Port.fulmar), (letters.Card.promise, Port.haven)] {
+    game.mail(Draft { card, meeting: letters.Meeting { port, day: 14 }, to: :brine })
+    game.end_day(none)
+  }
+
+  while game.today < 7 { game.end_day(none) }
+  expect game.partner.received == game.you.sent
+  expect game.partner.can_keep(game.you.sent[1].meeting, game.today)
+  :standing(plan) = game.partner.plan() else panic("your partner has no plan")
+  expect plan.writer is :partner and plan.written == 5 and plan.meeting.port == :gannet
+}
+
 type Hand = List<chart.Line> where it.size <= 4
 
 test "your tickets, travels and unread letters don't change what your partner does" (
