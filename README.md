@@ -26,9 +26,9 @@ These hold for every deal and every way of playing it. The proofs are about call
 - **Nobody reads a letter early.** A traveler gets a letter only when it has landed and they're ashore at the port on its envelope, and gets it on the first such morning.
 - **No letter is lost, forged or delivered twice.** Each one that's written is either in the post or in its reader's hands, and there are no others. It lands after a third of its distance, rounded up and at least a day, plus that day's fog for its writer. The distances and the odds of fog are only tested.
 - **Robin doesn't peek.** In any two games where Robin has the same hand, place, letters and luck, Robin does the same that day, whatever you hold and wherever you go. Robin wakes up the same too, unless handed different letters.
-- **The newest plan wins.** A traveler goes by the most recently written promise or ask that they know of, unless a later letter cancels it. Had Robin's letters come in any other order, Robin would believe the same and choose the same ship. That Robin would also write the same letter is only tested.
-- **Robin acts on that plan.** Robin sails only by the first leg of the route to it, and does so at once if the tickets reach it, whoever wrote it. The exception is Robin's own ask, where Robin waits for an answer while there's time to spare. The game carries out just what Robin chose, and those choices are always legal.
-- **Robin writes in good faith.** Robin never writes a different plan while able to keep the newest, never proposes a meeting that the tickets couldn't make in clear weather, and cancels only the plan that stands. If a meeting is still ahead and Robin is free to play the card, an ask that can be kept gets a promise, and a meeting that can't be kept gets a cancel or another letter. Which port and day Robin proposes, and where the letter is sent, are only tested.
+- **The newest plan wins.** A traveler goes by the most recently written promise or ask that they know of, unless a later letter cancels it. Their own letters count too, so a later plan of Robin's overrules one of yours that's still in the post. Given the same letters sent and received, the order that they came in can't change what Robin believes or which ship Robin takes. That it can't change Robin's next letter is only tested.
+- **Robin acts on that plan.** After writing any letter for the day, Robin sails only by the first leg of the route to it, and does so at once if the tickets reach it, whoever wrote it. The exception is Robin's own ask, where Robin waits for an answer while there's time to spare. The game carries out just what Robin chose, and those choices are always legal.
+- **Robin writes in good faith.** Robin never writes a different plan while able to keep the newest, never proposes a meeting that the tickets couldn't make in clear weather, and cancels only the plan that stands. If a meeting is still ahead and Robin is free to play the card, an ask that can be kept gets a promise, and a meeting that can't be kept gets a cancel or another letter. If Robin is late for a meeting, can still reach its port by day 17 and is free to promise, Robin promises that same port, even after the meeting's day. That Robin proposes a meeting when there's none, its port, the day that Robin names, and where the letter is sent, are only tested.
 - **A route is the quickest that the tickets buy,** and one is found whenever there is one.
 - **Every move is paid for.** Boarding spends one ticket for a lane on the chart, and writing spends one card of its kind. A legal move is never refused, and a refused one changes nothing. Overnight, a ship lands if it's due, each traveler draws one ticket on day 12, and nothing else changes but the letters.
 - **The ending is true.** The game is won just when you're both ashore in one port, and is otherwise lost on day 17. The story has a page for each day, which holds both travelers as they were, and is never rewritten. The replay's diary for a day doesn't depend on any later page. Drawing all of this on the screen is only tested.
