@@ -7,7 +7,7 @@ import ./traveler { Draft, Refusal }
 // Each mode has its own keys.
 pub type Mode =
   | help
-  | sailing(course: Port?)
+  | sailing
   | reading(index: Size)  // The index is a position among the letters that you've received.
   | writing(Form)
   | postbag
@@ -16,7 +16,9 @@ pub type Mode =
 
 pub type App {
   pub readonly game: Game,
-  pub mode: Mode = :sailing(none),
+  pub mode: Mode = :sailing,
+  // The port that you've plotted a course for.
+  pub course: Port? = none,
   // Why the last key did nothing, if it was refused.
   pub refusal: Refusal? = none,
   pub is_confirming_quit: Bool = false,
@@ -45,24 +47,26 @@ pub fn App.end_day(edit self, sails_to: Port?, course: Port?) {
 
   first_unread = @game.you.received.size
   @game.end_day(sails_to)
-  has_arrived = @game.you.port() == course
+  has_news = first_unread < @game.you.received.size
+  @course = if has_news or @game.you.port() == course { none } else { course }
   @mode = if @game.ending() is not none {
     :ended
-  } else if first_unread < @game.you.received.size {
+  } else if has_news {
     :reading(first_unread)
   } else {
-    :sailing(if has_arrived { none } else { course })
+    :sailing
   }
 }
 
 // Opens the letter at `index`, or goes back to the chart if they've all been read.
 pub fn App.read_from(edit self, index: Size) {
-  @mode = if index < @game.you.received.size { :reading(index) } else { :sailing(none) }
+  @mode = if index < @game.you.received.size { :reading(index) } else { :sailing }
 }
 
 // If you can keep the meeting that you've just promised, your course is set for it.
 pub fn App.mail(edit self, draft: Draft) {
   @game.mail(draft)
   is_going = draft.card is :promise and @game.you.can_keep(draft.meeting, @game.today)
-  @mode = :sailing(if is_going { draft.meeting.port } else { none })
+  @course = if is_going { draft.meeting.port } else { none }
+  @mode = :sailing
 }

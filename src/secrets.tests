@@ -4,6 +4,7 @@ import random
 import extra/term_ui as ui
 import extra/tui { Event, Run }
 import ./app { App, Mode, with_game }
+import ./chart { Port }
 import ./game { Game, with_you }
 import ./letters { last_day }
 import ./view
@@ -40,11 +41,11 @@ fn next_key(session: ui.Session, edit rng: random.Rng) -> Event {
   rng.choice(choices) else panic("no key does anything")
 }
 
-// Returns the day and the mode of each screen that was compared.
-fn compare_screens(seed: u32, size: (Int, Int)) -> List<(Int, Mode)> {
+// Returns the day, the mode and the course of each screen that was compared.
+fn compare_screens(seed: u32, size: (Int, Int)) -> List<(Int, Mode, Port?)> {
   var app = App.new(seed), elsewhere = Game.new(seed +% 1000), rng = random.new(seed)
   var session = ui.Session.new(size), twin_session = ui.Session.new(size)
-  var compared = List<(Int, Mode)>()
+  var compared = List<(Int, Mode, Port?)>()
   _ = render(edit session, edit app)
   while app.game.ending() is none {
     today = app.game.today
@@ -53,7 +54,7 @@ fn compare_screens(seed: u32, size: (Int, Int)) -> List<(Int, Mode)> {
 
     // Within a day, a key has the same effect too, so a refusal gives nothing away.
     while app.game.today == today {
-      compared.push((today, app.mode))
+      compared.push((today, app.mode, app.course))
       key = next_key(session, edit rng)
       session.send_event(key)
       twin_session.send_event(key)
@@ -74,11 +75,12 @@ test "on every day and in every mode, the screen shows only what your traveler k
   set_time_limit(120s)
   compared = List.filled_by(12, seed => compare_screens(u32(seed), (80, 24))).flat_map(each => each)
   for day in 1..last_day {
-    expect compared.any(((on, mode)) => on == day and mode is :sailing(_))
+    expect compared.any(((on, mode, _)) => on == day and mode is :sailing)
   }
 
-  late = compared.filter(((day, _)) => day > 4).map(((_, mode)) => mode)
-  expect late.has(:help) and late.has(:postbag) and late.any(mode => mode is :sailing(some(_)))
+  late = compared.filter(((day, _, _)) => day > 4).map(((_, mode, _)) => mode)
+  expect late.has(:help) and late.has(:postbag)
+  expect compared.any(((day, mode, course)) => day > 4 and mode is :sailing and course is not none)
   expect late.any(mode => mode is :reading(_)) and late.any(mode => mode is :writing(_))
 }
 

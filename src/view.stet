@@ -48,7 +48,7 @@ pub fn show(edit app: App) {
 fn show_mode(edit app: App) {
   match copy app.mode {
     :help => helping(edit app)
-    :sailing(course) => sailing(edit app, course)
+    :sailing => sailing(edit app)
     :reading(index) => reading(edit app, index)
     :writing(draft) => writing(edit app, draft)
     :postbag => postbag(edit app)
@@ -79,7 +79,7 @@ fn offer_quit(edit app: App) {
 
 fn helping(edit app: App) {
   help.show()
-  if ui.is_pressed(:enter, help: "play") or ui.is_pressed(:escape) { app.mode = :sailing(none) }
+  if ui.is_pressed(:enter, help: "play") or ui.is_pressed(:escape) { app.mode = :sailing }
 }
 
 fn desk(children: fn()) {
@@ -94,8 +94,8 @@ fn pressed_port() -> Port? {
   })
 }
 
-fn sailing(edit app: App, course: Port?) {
-  (you, today) = (app.game.you, app.game.today)
+fn sailing(edit app: App) {
+  (you, today, course) = (app.game.you, app.game.today, app.course)
   board.show(you, today, course)
   desk(() => {
     mail.show_plan(you, today)
@@ -109,13 +109,13 @@ fn sailing(edit app: App, course: Port?) {
   })
 
   is_ashore = you.port() is not none
-  if pressed_port() is some(port) { app.mode = :sailing(port) }
+  if pressed_port() is some(port) { app.course = port }
   if course is some(port) {
     if is_ashore and you.port() != port and ui.is_pressed(:enter, help: "sail") {
       app.sail_toward(port)
     }
 
-    if ui.is_pressed(:escape, help: "clear") { app.mode = :sailing(none) }
+    if ui.is_pressed(:escape, help: "clear") { app.course = none }
   }
 
   if ui.is_pressed(:char(' '), help: if is_ashore { "wait a day" } else { "sail on" }) {
@@ -157,7 +157,7 @@ fn writing(edit app: App, take start: Form) {
   if ui.is_pressed(:right, help: "change") { letter.adjust(1, today) }
   if ui.is_pressed(:down) { letter.move(1) }
   if ui.is_pressed(:up) or ui.is_pressed(:backspace, help: "back") { letter.move(-1) }
-  app.mode = if ui.is_pressed(:escape, help: "discard") { :sailing(none) } else { :writing(letter) }
+  app.mode = if ui.is_pressed(:escape, help: "discard") { :sailing } else { :writing(letter) }
 }
 
 fn postbag(edit app: App) {
@@ -169,7 +169,7 @@ fn postbag(edit app: App) {
     mail.show_list(you, you.letters().size)
   })
 
-  if ui.is_pressed(:escape, help: "back") or ui.is_pressed(:char('r')) { app.mode = :sailing(none) }
+  if ui.is_pressed(:escape, help: "back") or ui.is_pressed(:char('r')) { app.mode = :sailing }
 }
 
 fn ended(edit app: App) {

@@ -88,7 +88,7 @@ test "letters that are collected together each open in turn" {
     screen = type_keys(edit app, "\r")
   }
 
-  expect app.mode == :sailing(none)
+  expect app.mode == :sailing and app.course is none
 }
 
 test "the newest letter is listed first, and only its plan has the heart" {
@@ -129,6 +129,21 @@ test "a meeting's day stays between tomorrow and the last day" {
 
 test "a letter that's discarded costs nothing" {
   expect after_typing(deal, "1h\r\r" + escape).0 == App.new(deal)
+}
+
+test "a course outlasts the list of letters, the rules and a discarded letter" {
+  look = each("rr", "r{escape}", "?\r", "?{escape}", "1g\r{escape}")
+  expect after_typing(deal, "h{look}") == after_typing(deal, "h")
+  expect screen_after("h{look}\r").contains("At sea until day 3, for Dunlin")
+}
+
+test "a course is cleared by Escape, and by collecting or mailing a letter" {
+  keys = each(escape, until_first_letter + "\r", "2\r\r\r", "1m\r\r\r")
+  expect screen_after("h{keys}").contains("Press a port's first letter to plot a course")
+}
+
+test "a promise that you can keep replaces your course" {
+  expect after_typing(deal, "h1f\r\r\r").0.course == :fulmar
 }
 
 test "a cancel names the plan that stands, and needs one" {
