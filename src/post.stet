@@ -19,6 +19,17 @@ pub fn mail_days(from: Port, to: Port) -> Int {
   max(chart.distance(from, to).ceil_div(mail_speed), 1)
 }
 
+// An address that a traveler leaves on sailing, so that their mail is sent on from that port.
+pub data Forwarding { from: Port, to: Port }
+
+pub spec fn is_one_a_port(forwardings: [Forwarding]) -> Bool {
+  every a in forwardings {
+    every b in forwardings {
+      if a.from == b.from { a == b }
+    }
+  }
+}
+
 // A letter that has been mailed and not yet collected. It's at sea until the day that it `lands`.
 pub data Envelope { letter: Letter, lands: Int }
 

@@ -86,13 +86,15 @@ spec fn place_next_morning(place: Place, today: Int) -> Place {
   }
 }
 
-// Apart from bringing letters, a night only lands a ship that's due and adds the ticket drawn.
+// Apart from bringing letters, a night only lands a ship that's due, ends the address at its port
+// and adds the ticket drawn.
 pub spec fn is_next_morning(before: Traveler, after: Traveler, today: Int, drawn: Line?) -> Bool {
   after.who == before.who
     and after.sweethearts_home == before.sweethearts_home
     and after.place == place_next_morning(before.place, today)
     and after.tickets
       == (if drawn is some(line) { before.tickets + [line] } else { before.tickets })
+    and after.forwardings == before.forwardings.filter(each => after.place != :ashore(each.from))
     and after.cards == before.cards
     and after.sent == before.sent
     and before.received.is_prefix_of(after.received)

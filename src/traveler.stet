@@ -1,6 +1,7 @@
-// One traveler's hand, position and letters, which is all that the traveler knows.
+// One traveler's hand, position, letters and addresses, which is all that the traveler knows.
 import ./chart { Lane, Line, Port, Route }
 import ./letters { Card, Day, Letter, Meeting, Plan, Who }
+import ./post { Forwarding }
 
 pub const writing_case: List<Card> = [:promise, :promise, :promise, :ask, :ask, :cancel, :cancel]
 
@@ -36,6 +37,8 @@ pub type Traveler {
   pub readonly cards: List<Card> = writing_case,
   pub readonly sent: List<Letter> = [],
   pub readonly received: List<Letter> = [],
+  // The addresses that still stand, with the oldest first.
+  pub readonly forwardings: List<Forwarding> = [],
 }
   claim every letter in @sent { letter.writer == @who }
   claim letters.is_one_a_day(@sent)
@@ -45,6 +48,10 @@ pub type Traveler {
     @cards.count_of(card) + @sent.count(letter => letter.card == card)
       == writing_case.count_of(card)
   }
+
+  // No address takes mail away from the port that its traveler is in, and no port has two.
+  claim every forwarding in @forwardings { @place != :ashore(forwarding.from) }
+  claim post.is_one_a_port(@forwardings)
 
 pub fn Traveler.new(who: Who, home: Port, sweethearts_home: Port, tickets: [Line]) -> Traveler {
   Traveler { who, sweethearts_home, place: :ashore(home), tickets: copy tickets }
@@ -181,7 +188,7 @@ pub spec fn Traveler.may_board(self, to: Port) -> Bool {
   }
 }
 
-// Sails for a neighboring port.
+// Sails for a neighboring port, and leaves that as an address.
 pub fn Traveler.board(edit self, to: Port, today: Day, storm: Storm) {
   claim if fails { identical(self, old self) }
   claim if succeeds {
@@ -194,7 +201,13 @@ pub fn Traveler.board(edit self, to: Port, today: Day, storm: Storm) {
       and is_permutation(@tickets + [voyage.lane.line], old @tickets)
   }
 
-  claim identical(self, Traveler { ..old self, place: @place, tickets: @tickets })
+  claim identical(self, Traveler {
+    ..old self,
+    place: @place,
+    tickets: @tickets,
+    forwardings: @forwardings,
+  })
+
   claim succeeds == (old self).may_board(to)
 
   here = @port() else fail Refusal.at_sea
@@ -212,10 +225,16 @@ pub fn Traveler.board(edit self, to: Port, today: Day, storm: Storm) {
   ticket = @tickets.find(lane.line) else fail Refusal.no_ticket
   _ = @tickets.remove(ticket)
   @place = :at_sea(Voyage { lane, left: today, storm })
+  @forwardings.push(Forwarding { from: here, to })
 }
 
+// An address lapses when its traveler lands at the port where it was left.
 pub fn Traveler.land_if_due(edit self, today: Day) {
-  if @place is :at_sea(voyage) and voyage.lands() <= today { @place = :ashore(voyage.lane.to) }
+  if @place is :at_sea(voyage) and voyage.lands() <= today {
+    port = voyage.lane.to
+    @place = :ashore(port)
+    @forwardings.retain(forwarding => forwarding.from != port)
+  }
 }
 
 pub fn Traveler.draw_ticket(edit self, line: Line) { @tickets.push(line) }

@@ -16,6 +16,19 @@ test "a voyage spends a ticket, and a storm makes it longer" {
   expect you.port() == :dunlin
 }
 
+test "an address stands from the day of sailing until its traveler lands there again" {
+  var you = Traveler.new(each(Who.all), :alder, :lorne, [:jade, :jade])
+  (out, back) = (Forwarding { from: :alder, to: :dunlin }, Forwarding { from: :dunlin, to: :alder })
+  you.board(:dunlin, 1, 0)
+  expect you.forwardings == [out]
+  you.land_if_due(3)
+  you.board(:alder, 3, 1)
+  you.land_if_due(5)
+  expect you.forwardings == [out, back]
+  you.land_if_due(6)
+  expect you.forwardings == [back]
+}
+
 test "a ship needs a lane, and a ticket for its line" {
   var you = at_alder()
   expect you.board(each(Port.corra, Port.gannet, Port.alder), 1, 0) fails :no_ticket

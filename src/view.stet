@@ -165,6 +165,7 @@ fn postbag(edit app: App) {
   board.heading(today)
   ui.panel("Letters, with the most recently written first", height: :fill, padding: (1, 1), () => {
     mail.show_plan(you, today)
+    ui.text(words.addresses(you))
     ui.label("")
     mail.show_list(you, you.letters().size)
   })

@@ -3,7 +3,8 @@ import ./app { with_game }
 import ./game { Game, with_you }
 import ./luck
 import ./partner
-import ./traveler { Traveler }
+import ./samples { letter_by }
+import ./traveler { Draft, Traveler }
 
 fn render(edit session: ui.Session, edit app: App) -> Text {
   session.render((edit provider) => with ui.View = edit provider { show(edit app) }).text()
@@ -98,6 +99,33 @@ test "the newest letter is listed first, and only its plan has the heart" {
     screen.lines().filter(line => line.contains(" → ")) else panic("{screen}")
   expect newest.contains("♥ Day") and newest.contains("Ask: Dunlin")
   expect yours.contains("  Day 1  You    Promise: Haven") and robins.contains("  Day 1  Robin  Ask")
+}
+
+test "the list of letters gives your addresses" {
+  expect screen_after("hr").contains("You have no forwarding addresses.")
+  expect screen_after("h\rr").contains("Your addresses: Alder to Dunlin.")
+  expect screen_after("h\r \rr").contains("Your addresses: Alder to Dunlin, Dunlin to Haven.")
+}
+
+test "the list has room for every letter, and an address for every ticket" {
+  var you = Traveler.new(:you, :marram, :alder, [:amber, :jade, :jade, :coral])
+  for index, card in [Card.ask, :cancel, :ask, :cancel, :promise, :promise, :promise] {
+    meeting = letters.Meeting { port: :kestrel, day: 17 }
+    _ = you.write(Draft { card, meeting, to: :kestrel }, index + 1)
+  }
+
+  for day in 1..=7 {
+    you.receive([letter_by(:partner, day, :promise, :haven, 17)])
+  }
+
+  for index, port in [Port.kestrel, :jasper, :gannet, :fulmar] {
+    you.board(port, 8 + 2 * index, 0)
+    you.land_if_due(10 + 2 * index)
+  }
+
+  var app = with_game(App.new(deal), with_you(Game.new(deal), you))
+  screen = type_keys(edit app, "r")
+  expect screen.count(" → ") == 14 and screen.contains("Fulmar.") and not screen.contains("…")
 }
 
 test "the chart's marks follow your letters" {

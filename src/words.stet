@@ -2,6 +2,7 @@
 import ./chart { Lane, Port }
 import ./letters { Card, Day, Letter, Meeting, Plan, Who }
 import ./luck
+import ./post { Forwarding }
 import ./traveler { Traveler, Voyage }
 
 pub const title = "Letters That Cross at Sea"
@@ -34,6 +35,13 @@ pub fn course(you: Traveler, port: Port, today: Day) -> Text {
   arrival = you.arrival(port, today) else panic("a route has no arrival")
   "You can be at {port.title} on day {arrival}, by {route.legs.map(lane => leg(lane)).join(", ")}."
 }
+
+pub fn addresses(you: Traveler) -> Text {
+  if you.forwardings.is_empty() { return "You have no forwarding addresses." }
+  "Your addresses: {you.forwardings.map(forwarding => address(forwarding)).join(", ")}."
+}
+
+fn address(forwarding: Forwarding) -> Text { "{forwarding.from.title} to {forwarding.to.title}" }
 
 pub fn name(who: Who) -> Str {
   if who is :you { "You" } else { partner_name }
