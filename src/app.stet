@@ -10,6 +10,7 @@ pub type Mode =
   | sailing
   | reading(index: Size)  // The index is a position among the letters that you've received.
   | writing(Form)
+  | addressing(Port)
   | postbag
   | ended
   | replay(index: Size, is_playing: Bool)
@@ -19,6 +20,8 @@ pub type App {
   pub mode: Mode = :sailing,
   // The port that you've plotted a course for.
   pub course: Port? = none,
+  // The address that you've chosen for your next sailing, in place of the usual one.
+  pub mail_to: Port? = none,
   // Why the last key did nothing, if it was refused.
   pub refusal: Refusal? = none,
   pub is_confirming_quit: Bool = false,
@@ -30,6 +33,13 @@ const random_deals = 1_000_000
 pub fn random_deal() -> u32 { u32(Random.below(random_deals)) }
 
 pub fn App.new(seed: u32) -> App { App { game: Game.new(seed) } }
+
+// Returns where your mail will go if you sail, unless that depends on a course not yet plotted.
+pub fn App.next_address(self) -> Port? {
+  if @mail_to is some(chosen) { return chosen }
+  route = try @game.you.route_to(try @course)
+  route.legs.first()?.to
+}
 
 // Boards the first ship on the way to a port, and keeps the course for the next leg.
 pub fn App.sail_toward(edit self, port: Port) {
@@ -45,8 +55,12 @@ pub fn App.end_day(edit self, sails_to: Port?, course: Port?) {
     (@mode is :reading(index) and index == unread) == (@game.you.received.size > unread)
   }
 
+  // A choice of address lasts until you sail, and no longer.
+  claim @mail_to == if succeeds and sails_to is not none { none } else { old @mail_to }
+
   first_unread = @game.you.received.size
-  @game.end_day(sails_to)
+  @game.end_day(sails_to, @mail_to)
+  if sails_to is not none { @mail_to = none }
   has_news = first_unread < @game.you.received.size
   @course = if has_news or @game.you.port() == course { none } else { course }
   @mode = if @game.ending() is not none {

@@ -16,9 +16,10 @@ pub table card_key(card: Card) -> Char {
   :cancel  => '3'
 }
 
-pub fn show(you: Traveler, today: Day, selected: Port?) {
+// Draws the route to `course`, and highlights that port unless another is `selected`.
+pub fn show(you: Traveler, today: Day, course: Port?, selected: Port? = none) {
   heading(today)
-  ui.canvas((edit frame) => draw_chart(edit frame, you, today, selected))
+  ui.canvas((edit frame) => draw_chart(edit frame, you, today, course, selected else course))
   ui.canvas(height: :fixed(3), (edit frame) => draw_hand(edit frame, you))
 }
 
@@ -36,14 +37,14 @@ pub fn heading(today: Day) {
   })
 }
 
-fn draw_chart(edit frame: Frame, you: Traveler, today: Day, selected: Port?) {
+fn draw_chart(edit frame: Frame, you: Traveler, today: Day, course: Port?, selected: Port?) {
   sheet.draw_sea(edit frame)
   for lane in chart.lanes {
     style = Style { color: sheet.line_color(lane.line), dim: not you.tickets.has(lane.line) }
     sheet.draw_lane(edit frame, lane, :dotted, style)
   }
 
-  if selected is some(port) and you.route_to(port) is some(route) {
+  if course is some(port) and you.route_to(port) is some(route) {
     for leg in route.legs {
       sheet.draw_lane(edit frame, leg, :solid, Style { bold: true })
     }

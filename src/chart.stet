@@ -18,6 +18,11 @@ pub table Port | title: Str | x: Int | y: Int {
   marram       | "Marram"   | 97     | 9
 }
 
+// Returns the port that's this many further on in the alphabet, going around at either end.
+pub fn Port.shifted(self, step: Int) -> Port {
+  Port.all[(Int(self) + step).floor_mod(Port.all.size)]
+}
+
 // A shipping line. A ticket names a line, and is good for one trip on any of that line's lanes.
 pub table Line | title: Str | suit: Str {
   coral        | "Coral"    | "♦"

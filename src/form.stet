@@ -57,7 +57,7 @@ pub fn Form.adjust(edit self, step: Int, today: Day) {
     day = @draft.meeting.day + step
     if today < day <= last_day { @draft.meeting.day = day }
   } else {
-    @choose_port(Port.all[(Int(@selected_port()) + step).floor_mod(Port.all.size)])
+    @choose_port(@selected_port().shifted(step))
   }
 }
 

@@ -92,7 +92,8 @@ pub fn Game.mail(edit self, draft: Draft) {
 }
 
 // Sails for a neighboring port, or with none stays put or sails on. Then the next day begins.
-pub fn Game.end_day(edit self, sails_to: Port?) {
+// `mail_to` is the address that you leave if you sail, or none for the usual one.
+pub fn Game.end_day(edit self, sails_to: Port?, mail_to: Port? = none) {
   require @ending() is none
   claim if fails { identical(self, old self) }
   claim fails == (sails_to is some(port) and not (old @you).may_board(port))
@@ -109,7 +110,7 @@ pub fn Game.end_day(edit self, sails_to: Port?) {
 
   claim if succeeds {
     storm = luck.fortune(@seed, :you, old @today).storm
-    @evening().you == rules.after_sailing(old @you, sails_to, old @today, storm)
+    @evening().you == rules.after_sailing(old @you, sails_to, old @today, storm, mail_to)
   }
 
   claim if succeeds {
@@ -147,7 +148,7 @@ pub fn Game.end_day(edit self, sails_to: Port?) {
   }
 
   if sails_to is some(port) {
-    @you.board(port, @today, luck.fortune(@seed, :you, @today).storm)
+    @you.board(port, @today, luck.fortune(@seed, :you, @today).storm, mail_to)
   }
 
   play_partner(edit @partner, edit @post, @today, luck.fortune(@seed, :partner, @today))

@@ -2,10 +2,14 @@
 part of game
 
 // The partner doesn't peek. Take any two games in which it knows the same things and has the same
-// luck, whatever your tickets, whereabouts, letters and moves are in each. It does the same that
-// day in both, and wakes up the same unless it's handed different letters.
-pub fn partner_does_not_peek(take one: Game, take other: Game, moves: (Port?, Port?)) -> Bool
-    fails nothing {
+// luck, whatever your tickets, whereabouts, letters, moves and addresses are in each. It does the
+// same that day in both, and wakes up the same unless it's handed different letters.
+pub fn partner_does_not_peek(
+  take one: Game,
+  take other: Game,
+  moves: (Port?, Port?),
+  addresses: (Port?, Port?),
+) -> Bool fails nothing {
   claim result
 
   if one.ending() is not none or other.ending() is not none { return true }
@@ -16,8 +20,8 @@ pub fn partner_does_not_peek(take one: Game, take other: Game, moves: (Port?, Po
     and luck.fortune(one.seed, :partner, today + 1) == luck.fortune(other.seed, :partner, today + 1)
   if not is_alike { return true }
 
-  one.end_day(moves.0) catch _ { return true }
-  other.end_day(moves.1) catch _ { return true }
+  one.end_day(moves.0, addresses.0) catch _ { return true }
+  other.end_day(moves.1, addresses.1) catch _ { return true }
   one.pages[today - 1].partner == other.pages[today - 1].partner
     and (one.partner == other.partner or one.partner.received != other.partner.received)
 }

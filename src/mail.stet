@@ -1,6 +1,7 @@
-// Shows the letters that you've sent and received. Like the board, it sees only your traveler.
+// Shows your letters, and your choice of address. Like the board, it sees only your traveler.
 import extra/term_ui as ui
 import extra/tui { Run, Style }
+import ./chart { Port }
 import ./letters { Day, Letter }
 import ./sheet
 import ./traveler { Traveler }
@@ -51,4 +52,20 @@ pub fn show_letter(you: Traveler, letter: Letter, today: Day) {
 
   ui.label(words.verdict(letter, you.plan()))
   show_plan(you, today)
+}
+
+// Shows the address that you're choosing for your next sailing.
+pub fn show_address(here: Port, choice: Port) {
+  runs: List<Run> = [
+    Run { text: if choice == here { "Hold my mail here at " } else { "Send my mail on to " } },
+    Run { text: "‹{choice.title}›", style: Style { bold: true, underline: true, reverse: true } },
+  ]
+
+  ink = Style { color: sheet.traveler_color(:you) }
+  ui.panel("The address to leave at {here.title}", padding: (1, 0), border_style: ink, () => {
+    ui.styled_text(runs, wraps: false)
+  })
+
+  ui.label("Press any port's first letter, or {here.title}'s to have your mail held here.")
+  ui.label("It's for your next sailing, and stands until you land at {here.title} again.")
 }

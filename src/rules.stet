@@ -8,9 +8,15 @@ import ./post { Envelope, Fog }
 import ./traveler { Draft, Place, Storm, Traveler }
 
 // Returns the traveler after boarding for a port, or as they were if there's none.
-pub fn after_sailing(me: Traveler, to: Port?, today: Day, storm: Storm) -> Traveler {
+pub fn after_sailing(
+  me: Traveler,
+  to: Port?,
+  today: Day,
+  storm: Storm,
+  mail_to: Port?,
+) -> Traveler {
   var after = copy me
-  if to is some(port) { after.board(port, today, storm) }
+  if to is some(port) { after.board(port, today, storm, mail_to) }
   after
 }
 
@@ -22,9 +28,10 @@ pub fn after_writing(me: Traveler, draft: Draft?, today: Day) -> Traveler {
 }
 
 // The partner writes what it chose to, and then sails where it chose to, and does nothing else.
+// It always leaves the usual address.
 pub fn after_partners_turn(me: Traveler, today: Day, storm: Storm) -> Traveler {
   written = after_writing(me, partner.next_letter(me, today), today)
-  after_sailing(written, partner.next_port(written, today), today, storm)
+  after_sailing(written, partner.next_port(written, today), today, storm, none)
 }
 
 // The post gains the letter that was just written, if there is one, and it's late by just the fog.

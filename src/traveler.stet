@@ -188,8 +188,9 @@ pub spec fn Traveler.may_board(self, to: Port) -> Bool {
   }
 }
 
-// Sails for a neighboring port, and leaves that as an address.
-pub fn Traveler.board(edit self, to: Port, today: Day, storm: Storm) {
+// Sails for a neighboring port, and leaves that as an address unless `mail_to` gives another. If
+// it gives the port that's being left, mail is held there.
+pub fn Traveler.board(edit self, to: Port, today: Day, storm: Storm, mail_to: Port? = none) {
   claim if fails { identical(self, old self) }
   claim if succeeds {
     @place is :at_sea(voyage)
@@ -199,6 +200,15 @@ pub fn Traveler.board(edit self, to: Port, today: Day, storm: Storm) {
       and voyage.left == today
       and voyage.storm == storm
       and is_permutation(@tickets + [voyage.lane.line], old @tickets)
+  }
+
+  // It leaves just the address that was asked for, and changes no other.
+  claim if succeeds and old @place is :ashore(from) {
+    if mail_to == from {
+      @forwardings == old @forwardings
+    } else {
+      @forwardings == old @forwardings + [Forwarding { from, to: mail_to else to }]
+    }
   }
 
   claim identical(self, Traveler {
@@ -225,7 +235,9 @@ pub fn Traveler.board(edit self, to: Port, today: Day, storm: Storm) {
   ticket = @tickets.find(lane.line) else fail Refusal.no_ticket
   _ = @tickets.remove(ticket)
   @place = :at_sea(Voyage { lane, left: today, storm })
-  @forwardings.push(Forwarding { from: here, to })
+  if mail_to != here {
+    @forwardings.push(Forwarding { from: here, to: mail_to else to })
+  }
 }
 
 // An address lapses when its traveler lands at the port where it was left.

@@ -1,6 +1,6 @@
 // What each mode shows, and what each key does.
 import extra/term_ui as ui
-import extra/tui { Style }
+import extra/tui { Run, Style }
 import ./app { App, random_deal }
 import ./board
 import ./chart { Port }
@@ -51,6 +51,7 @@ fn show_mode(edit app: App) {
     :sailing => sailing(edit app)
     :reading(index) => reading(edit app, index)
     :writing(draft) => writing(edit app, draft)
+    :addressing(choice) => addressing(edit app, choice)
     :postbag => postbag(edit app)
     :ended => ended(edit app)
     :replay(index, is_playing) => replaying(edit app, index, is_playing)
@@ -101,7 +102,14 @@ fn sailing(edit app: App) {
     mail.show_plan(you, today)
     mail.show_list(you, recent_letters)
     ui.spacer()
-    ui.label(words.whereabouts(you, today), style: Style { bold: true })
+    var status: List<Run> = [
+      Run { text: words.whereabouts(you, today), style: Style { bold: true } },
+    ]
+    if you.port() is some(here) {
+      status.push(Run { text: " " + words.next_address(here, app.next_address()) })
+    }
+
+    ui.styled_text(status, wraps: false)
     ui.label(match course {
       some(port) => words.course(you, port, today)
       none => "Press a port's first letter to plot a course, or 1, 2 or 3 to write."
@@ -126,6 +134,11 @@ fn sailing(edit app: App) {
     if ui.is_pressed(:char(board.card_key(card))) {
       app.mode = :writing(Form.new(card, you, today, course))
     }
+  }
+
+  if ui.is_pressed(:char('p'), help: if is_ashore { "mail" } else { "" }) {
+    here = you.port() else fail Refusal.at_sea
+    app.mode = :addressing(app.next_address() else here)
   }
 
   if ui.is_pressed(:char('r'), help: "letters") { app.mode = :postbag }
@@ -158,6 +171,23 @@ fn writing(edit app: App, take start: Form) {
   if ui.is_pressed(:down) { letter.move(1) }
   if ui.is_pressed(:up) or ui.is_pressed(:backspace, help: "back") { letter.move(-1) }
   app.mode = if ui.is_pressed(:escape, help: "discard") { :sailing } else { :writing(letter) }
+}
+
+fn addressing(edit app: App, choice: Port) {
+  (you, today) = (app.game.you, app.game.today)
+  here = you.port() else panic("a traveler at sea is choosing an address")
+  board.show(you, today, app.course, choice)
+  desk(() => mail.show_address(here, choice))
+
+  if ui.is_pressed(:enter, help: "keep") {
+    app.mail_to = choice
+    app.mode = :sailing
+  }
+
+  if pressed_port() is some(port) { app.mode = :addressing(port) }
+  if ui.is_pressed(:left, help: "change") { app.mode = :addressing(choice.shifted(-1)) }
+  if ui.is_pressed(:right, help: "change") { app.mode = :addressing(choice.shifted(1)) }
+  if ui.is_pressed(:escape, help: "discard") { app.mode = :sailing }
 }
 
 fn postbag(edit app: App) {

@@ -174,6 +174,52 @@ test "a promise that you can keep replaces your course" {
   expect after_typing(deal, "h1f\r\r\r").0.course == :fulmar
 }
 
+test "in port, you see where your mail will go if you sail" {
+  expect screen_after(each("", "a", "m")).contains("Your mail will go to your next port.")
+  expect screen_after("h").contains("You're at Alder. Your mail will go to Dunlin.")
+  expect screen_after("hpg\r").contains("Your mail will go to Gannet.")
+  expect screen_after("hpa\r").contains("Your mail will be held here.")
+  expect not screen_after("h\r").contains("Your mail")
+}
+
+test "that fits beside the news of a ticket, at the port with the longest name" {
+  var game = with_you(Game.new(deal), Traveler.new(:you, :kestrel, :marram, []))
+  while game.today < luck.payday { game.end_day(none) }
+  var app = with_game(App.new(deal), game)
+  expect type_keys(edit app, "")
+    .contains("You draw a new ticket. Your mail will go to your next port.")
+}
+
+test "p starts on where your mail would go, and a letter or an arrow picks any port" {
+  expect screen_after("p").contains("Hold my mail here at ‹Alder›")
+  expect screen_after("hp").contains("Send my mail on to ‹Dunlin›")
+  expect screen_after("hp{right}{right}{left}").contains("Send my mail on to ‹Elver›")
+  expect screen_after(each("hpm", "p{left}", "hpm\rp")).contains("Send my mail on to ‹Marram›")
+}
+
+test "choosing an address costs nothing, and keeps the course" {
+  app = after_typing(deal, "hpm\r").0
+  expect app.game == Game.new(deal) and app.course == :haven
+}
+
+test "a choice of address lasts until you sail, and is for that sailing only" {
+  meanwhile = each("", " ", "m\r", "f{escape}", "2\r\r\r", "pg{escape}", until_first_letter + "\r")
+  expect screen_after("pm\r{meanwhile}h\rr").contains("Your addresses: Alder to Marram.")
+  expect screen_after("pm\rh\r \rr").contains("Your addresses: Alder to Marram, Dunlin to Haven.")
+}
+
+test "holding your mail leaves no address" {
+  expect screen_after("hpa\r\rr").contains("You have no forwarding addresses.")
+}
+
+test "Escape discards a choice of address, and p is refused at sea" {
+  keys = "hr{escape}?{escape}1{escape}pg{escape}"
+  expect after_typing(deal, keys) == after_typing(deal, "h")
+  expect screen_after(keys).contains("Your mail will go to Dunlin.")
+  at_sea = screen_after("{keys}\rp")
+  expect at_sea.contains("Day 2/17") and at_sea.contains("That will have to wait until you land.")
+}
+
 test "a cancel names the plan that stands, and needs one" {
   expect screen_after("3").contains("There's no meeting to call off.")
   expect screen_after(until_first_letter + "\r3\r").contains("Gannet by day 13 is off.")
@@ -273,7 +319,7 @@ test "q asks first on day 1 too, once you've mailed a letter" {
 
 // Each is a whole move, a part of one, or a key that only looks.
 const steps: List<Text> = [
-  "1\r\r\r", "2g\r\r\r", "3\r", "d\r", "j\r", " ", "\r", "1", "h", "r", "?",
+  "1\r\r\r", "2g\r\r\r", "3\r", "d\r", "j\r", " ", "\r", "1", "h", "r", "?", "p", "pg\r",
 ]
 
 type Step = Size where it < steps.size

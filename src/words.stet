@@ -36,6 +36,15 @@ pub fn course(you: Traveler, port: Port, today: Day) -> Text {
   "You can be at {port.title} on day {arrival}, by {route.legs.map(lane => leg(lane)).join(", ")}."
 }
 
+// Says what will become of your mail if you sail from here.
+pub fn next_address(here: Port, mail_to: Port?) -> Text {
+  match mail_to {
+    none => "Your mail will go to your next port."
+    some(port) if port == here => "Your mail will be held here."
+    some(port) => "Your mail will go to {port.title}."
+  }
+}
+
 pub fn addresses(you: Traveler) -> Text {
   if you.forwardings.is_empty() { return "You have no forwarding addresses." }
   "Your addresses: {you.forwardings.map(forwarding => address(forwarding)).join(", ")}."
