@@ -52,10 +52,10 @@ fn draw_chart(edit frame: Frame, you: Traveler, today: Day, course: Port?, selec
 
   for lane in chart.lanes { sheet.draw_fare(edit frame, lane) }
 
-  // Your letters are drawn where they'd be in clear weather, since you aren't told of fog.
+  // Your letters are drawn where they'd be in clear weather, and only on their first trips, since
+  // you aren't told of fog or of your partner's addresses.
   for letter in you.sent {
-    lands = letter.written + post.mail_days(letter.from, letter.to)
-    sheet.draw_letter(edit frame, letter, lands, today)
+    sheet.draw_letter(edit frame, :you, post.first_trip(letter, 0), today)
   }
 
   sheet.draw_ports(edit frame, selected)

@@ -87,7 +87,7 @@ pub fn show(form: Form, you: Traveler, today: Day) {
   ui.label(words.card_effect(card))
   if card is not :cancel { ui.label(words.course(you, meeting.port, today)) }
   ui.label(
-    "It lands at {to.title} on day {today + post.mail_days(here, to)}, or later in fog, and waits there."
+    "It lands at {to.title} on day {today + post.mail_days(here, to)}, or later in fog, and waits or is sent on."
   )
 }
 

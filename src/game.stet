@@ -71,6 +71,17 @@ fn Game.page(self) -> Page {
 // Yesterday's page.
 spec fn Game.evening(self) -> Page { @pages.last() else @page() }
 
+// Whether an envelope that nobody collected this morning is now as it should be.
+spec fn Game.has_become(self, before: Envelope, now: Envelope) -> Bool {
+  writer = before.letter.writer
+  reader = if writer is :you { @partner } else { @you }
+  if @ending() is none and rules.is_at_an_address(before, reader, @today) {
+    rules.is_sent_on(before, now, reader, @today, luck.fortune(@seed, writer, @today).fog)
+  } else {
+    now == before
+  }
+}
+
 // Mails one of your letters, which takes no time.
 pub fn Game.mail(edit self, draft: Draft) {
   require @ending() is none
@@ -134,16 +145,22 @@ pub fn Game.end_day(edit self, sails_to: Port?, mail_to: Port? = none) {
       and is_delivered(evening, old @partner, @partner, @today)
   }
 
-  // Any other letter stays in the post.
+  // Any other letter stays in the post, and moves on just if its reader's address says so.
   claim if succeeds {
     every envelope in old @post.envelopes { @evening().envelopes.has(envelope) }
   }
 
   claim if succeeds {
     every envelope in @evening().envelopes {
-      @post.envelopes.has(envelope)
-        or are_together(envelope, @you, @today)
+      are_together(envelope, @you, @today)
         or are_together(envelope, @partner, @today)
+        or any now in @post.envelopes { @has_become(envelope, now) }
+    }
+  }
+
+  claim if succeeds {
+    every now in @post.envelopes {
+      any envelope in @evening().envelopes { @has_become(envelope, now) }
     }
   }
 
@@ -157,6 +174,12 @@ pub fn Game.end_day(edit self, sails_to: Port?, mail_to: Port? = none) {
   @today += 1
   wake(edit @you, edit @post, @today, luck.fortune(@seed, :you, @today))
   wake(edit @partner, edit @post, @today, luck.fortune(@seed, :partner, @today))
+
+  // This comes after the landings, which end addresses, and may end the game.
+  if @ending() is none {
+    @post.send_on(:you, @you.forwardings, @today, luck.fortune(@seed, :partner, @today).fog)
+    @post.send_on(:partner, @partner.forwardings, @today, luck.fortune(@seed, :you, @today).fog)
+  }
 }
 
 fn play_partner(edit me: Traveler, edit mail: Post, today: Day, fortune: luck.Fortune) {

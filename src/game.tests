@@ -1,3 +1,5 @@
+import random
+
 // Puts your traveler into another game, whose secrets they can't know.
 pub fn with_you(game: Game, you: Traveler) -> Game { Game { ..game, you } }
 
@@ -7,7 +9,7 @@ pub fn with_past(game: Game, past: [Page]) -> Game {
 }
 
 // What you try on one day. `lane` picks among the lanes out of your port.
-data Move { draft: Draft?, lane: u8? }
+data Move { draft: Draft?, lane: u8?, mail_to: Port? = none }
 
 // Plays these moves, skipping any that's refused, and then waits for the game to end.
 fn play(take start: Game, moves: [Move]) -> List<Page> {
@@ -19,7 +21,7 @@ fn play(take start: Game, moves: [Move]) -> List<Page> {
       game.mail(draft) catch _ {}
     }
 
-    game.end_day(neighbor(game.you, move.lane)) catch _ { game.end_day(none) }
+    game.end_day(neighbor(game.you, move.lane), move.mail_to) catch _ { game.end_day(none) }
   }
 
   game.story() else panic("a game that has ended has no story")
@@ -38,36 +40,105 @@ fn morning_port(page: Page, who: Who) -> Port? {
   }
 }
 
+fn is_met(page: Page) -> Bool {
+  morning_port(page, :you) is some(port) and morning_port(page, :partner) == port
+}
+
 test "the game ends on the first day in one port, or else on the last day" (
   seed: u32,
   moves: [Move],
 ) {
   story = play(Game.new(seed), moves)
   for index, page in story {
-    is_met = morning_port(page, :you) is some(port) and morning_port(page, :partner) == port
     expect page.day == index + 1
-    expect (index == story.size - 1) == (is_met or page.day == last_day)
+    expect (index == story.size - 1) == (is_met(page) or page.day == last_day)
   }
+}
+
+// A slow model of the post, from the rules' words. It looks only at where the travelers were, and
+// at the addresses that you chose. This returns where a port sends a traveler's mail on a morning.
+fn model_address(story: [Page], moves: [Move], who: Who, port: Port, day: Int) -> Port? {
+  last_visit = try story[..day].last_where(page => morning_port(page, who) == port)
+  if last_visit.day == day { return none }
+  :at_sea(voyage) = last_visit.traveler(who).place else panic("they left without sailing")
+  chosen = if who is :you { moves[last_visit.day - 1].mail_to } else { none }
+  if chosen == port { none } else { chosen else voyage.lane.to }
+}
+
+// Where a letter is, or is bound for, when it lands there, and whether it has been read.
+data Fate { port: Port, lands: Int, is_read: Bool = false }
+
+// Follows one letter to the end of a story.
+fn model_fate(seed: u32, story: [Page], moves: [Move], letter: Letter) -> Fate {
+  Letter { writer, written, from, to, .. } = letter
+  var fate = Fate { port: to, lands: model_landing(seed, writer, from, to, written) }
+  for page in story {
+    if fate.lands <= page.day and morning_port(page, writer.other()) == fate.port {
+      return Fate { ..fate, is_read: true }
+    }
+
+    if fate.lands != page.day or is_met(page) or page.day == last_day { continue }
+    next = model_address(story, moves, writer.other(), fate.port, page.day) else continue
+    fate.lands = model_landing(seed, writer, fate.port, next, page.day)
+    fate.port = next
+  }
+
+  fate
+}
+
+fn model_landing(seed: u32, writer: Who, from: Port, to: Port, day: Day) -> Int {
+  day + max((chart.distance(from, to) + 2) / 3, 1) + luck.fortune(seed, writer, day).fog
+}
+
+// Returns how many letters were read at a port that they weren't mailed to.
+fn compare_with_model(seed: u32, moves: [Move]) -> Int {
+  story = play(Game.new(seed), moves)
+  var read_elsewhere = List<Letter>()
+  for page in story {
+    read_by_now = page.you.received + page.partner.received
+    found = read_by_now + page.envelopes.map(envelope => envelope.letter)
+    sent = page.you.sent + page.partner.sent
+    expect found.size == sent.size and sent.all(letter => found.has(letter))
+
+    for letter in sent {
+      fate = model_fate(seed, story[..page.day], moves, letter)
+      expect page.traveler(letter.writer.other()).received.has(letter) == fate.is_read
+      if page.envelopes.first_where(each => each.letter == letter) is some(envelope) {
+        expect envelope.trip.to == fate.port and envelope.trip.lands == fate.lands
+      } else {
+        expect 3 * (page.day - letter.written) >= chart.distance(letter.from, letter.to)
+        if fate.port != letter.to { read_elsewhere.push_unique(letter) }
+      }
+    }
+  }
+
+  read_elsewhere.size
 }
 
 test "each letter is in the post, or was read at its port after its trip" (
   seed: u32,
   moves: [Move],
 ) {
-  var read_before = List<Letter>()
-  for page in play(Game.new(seed), moves) {
-    read_by_now = page.you.received + page.partner.received
-    found = read_by_now + page.envelopes.map(envelope => envelope.letter)
-    sent = page.you.sent + page.partner.sent
-    expect found.size == sent.size and sent.all(letter => found.has(letter))
+  _ = compare_with_model(seed, moves)
+}
 
-    for letter in read_by_now.filter(letter => not read_before.has(letter)) {
-      expect morning_port(page, letter.writer.other()) == letter.to
-      expect 3 * (page.day - letter.written) >= chart.distance(letter.from, letter.to)
-    }
+test "that holds in busy games too, where you write and sail whenever you can" {
+  var read_elsewhere = 0
+  for seed in 0..100 {
+    var rng = random.new(seed)
+    to = Game.new(u32(seed)).you.sweethearts_home
+    moves = List.filled_by(last_day, _ => {
+      meeting = letters.Meeting { port: Port.all[rng.below(Port.all.size)], day: last_day }
+      draft = Draft { card: letters.Card.all[rng.below(3)], meeting, to }
 
-    read_before = read_by_now
+      // Half of the addresses are the usual ones.
+      Move { draft, lane: u8(rng.below(256)), mail_to: Port.all.get(rng.below(2 * Port.all.size)) }
+    })
+
+    read_elsewhere += compare_with_model(u32(seed), moves)
   }
+
+  expect read_elsewhere > 100
 }
 
 test "fog delays both travelers' letters, by up to two days" {
@@ -79,7 +150,7 @@ test "fog delays both travelers' letters, by up to two days" {
     game.end_day(none)
     for envelope in game.pages[0].envelopes.filter(mailed => mailed.letter.writer == who) {
       Letter { written, from, to, .. } = envelope.letter
-      delays.add(envelope.lands - written - post.mail_days(from, to))
+      delays.add(envelope.trip.lands - written - post.mail_days(from, to))
     }
   }
 
@@ -151,7 +222,12 @@ test "after your partner has read your letter, it still can't tell where you've 
     mailed.mail(Draft { card: :promise, meeting, to: mailed.you.sweethearts_home })
     at_home = play(mailed, [])
     for turn in 0..4 {
-      moves = List.filled_by(last_day, day => Move { draft: none, lane: u8(turn + day) })
+      moves = List.filled_by(last_day, day => Move {
+        draft: none,
+        lane: u8(turn + day),
+        mail_to: Port.all.get(5 * turn + day),
+      })
+
       away = play(mailed, moves)
       for index in 0..min(at_home.size, away.size) - 1 {
         expect away[index].partner == at_home[index].partner

@@ -20,7 +20,7 @@ pub table Card | title: Str {
 
 pub data Meeting { port: Port, day: Day }
 
-// `from` is the postmark, and `to` is the port where the letter will wait.
+// `from` is the postmark, and `to` is the port that it's mailed to. Being sent on changes neither.
 pub data Letter { writer: Who, written: Day, card: Card, meeting: Meeting, from: Port, to: Port }
 
 // A later letter has a larger number, and yours counts as the later of two from the same day.

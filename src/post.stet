@@ -1,4 +1,5 @@
-// The post, which carries each letter to the port on its envelope and holds it there.
+// The post, which carries each letter to the port on its envelope. Wherever a letter lands, it's
+// sent on if its reader has left an address there, and is otherwise held.
 import ./chart { Port }
 import ./letters { Day, Letter, Who }
 
@@ -30,15 +31,32 @@ pub spec fn is_one_a_port(forwardings: [Forwarding]) -> Bool {
   }
 }
 
-// A letter that has been mailed and not yet collected. It's at sea until the day that it `lands`.
-pub data Envelope { letter: Letter, lands: Int }
+// A letter's passage between two ports. It's at sea until the day that it `lands`.
+pub data Trip { from: Port, to: Port, left: Day, lands: Int }
+
+fn trip_between(from: Port, to: Port, left: Day, fog: Fog) -> Trip {
+  Trip { from, to, left, lands: left + mail_days(from, to) + fog }
+}
+
+pub fn first_trip(letter: Letter, fog: Fog) -> Trip {
+  trip_between(letter.from, letter.to, letter.written, fog)
+}
+
+// A letter that has been mailed and not yet collected. It's on this trip, or lies at the end of it.
+pub data Envelope { letter: Letter, trip: Trip }
 
 pub type Post { pub readonly envelopes: List<Envelope> = [] }
   // No letter lands on the day that it's written, or before a mail boat could bring it.
-  claim every envelope in @envelopes { envelope.lands > envelope.letter.written }
+  claim every envelope in @envelopes { envelope.trip.lands > envelope.letter.written }
   claim every envelope in @envelopes {
     Letter { written, from, to, .. } = envelope.letter
-    3 * (envelope.lands - written) >= chart.distance(from, to)
+    3 * (envelope.trip.lands - written) >= chart.distance(from, to)
+  }
+
+  // Nor does one that's sent on get there that day, or outrun the boat.
+  claim every envelope in @envelopes {
+    Trip { from, to, left, lands } = envelope.trip
+    lands > left and 3 * (lands - left) >= chart.distance(from, to)
   }
 
 pub fn Post.new() -> Post { Post {} }
@@ -47,22 +65,23 @@ pub fn Post.mail(edit self, letter: Letter, fog: Fog) {
   claim @envelopes.size == (old @envelopes).size + 1 and (old @envelopes).is_prefix_of(@envelopes)
   claim @envelopes.last() is some(added)
     and added.letter == letter
-    and added.lands == letter.written + mail_days(letter.from, letter.to) + fog
+    and added.trip.lands == letter.written + mail_days(letter.from, letter.to) + fog
   claim @envelopes.map(each => each.letter) == (old @envelopes).map(each => each.letter) + [letter]
   claim every envelope in old @envelopes { @envelopes.has(envelope) }
 
-  lands = letter.written + mail_days(letter.from, letter.to) + fog
-  @envelopes.push(Envelope { letter, lands })
+  @envelopes.push(Envelope { letter, trip: first_trip(letter, fog) })
 }
 
 pub fn Envelope.is_waiting_for(self, reader: Who, port: Port, today: Day) -> Bool {
-  @letter.writer == reader.other() and @letter.to == port and @lands <= today
+  @letter.writer == reader.other() and @trip.to == port and @trip.lands <= today
 }
 
 // Hands over all that's waiting at this port for this reader, and keeps the rest.
 pub fn Post.collect(edit self, reader: Who, port: Port, today: Day) -> List<Letter> {
   claim every letter in result {
-    letter.writer != reader and letter.to == port and letter.written < today
+    letter.writer != reader
+      and letter.written < today
+      and any envelope in old @envelopes { envelope.letter == letter and envelope.trip.to == port }
   }
 
   claim result.size + @envelopes.size == (old @envelopes).size
@@ -74,4 +93,23 @@ pub fn Post.collect(edit self, reader: Who, port: Port, today: Day) -> List<Lett
   waiting = @envelopes.filter(envelope => envelope.is_waiting_for(reader, port, today))
   @envelopes.retain(envelope => not envelope.is_waiting_for(reader, port, today))
   waiting.map(envelope => envelope.letter)
+}
+
+// Sends on all that has landed for this reader where they've left an address. `fog` is the
+// writer's.
+pub fn Post.send_on(edit self, reader: Who, forwardings: [Forwarding], today: Day, fog: Fog) {
+  @envelopes = @envelopes.map(envelope => envelope.forwarded(reader, forwardings, today, fog))
+}
+
+// Returns the envelope on its next trip, or as it is if none of these addresses applies to it.
+fn Envelope.forwarded(
+  self,
+  reader: Who,
+  forwardings: [Forwarding],
+  today: Day,
+  fog: Fog,
+) -> Envelope {
+  forwarding = forwardings.first_where(each => @is_waiting_for(reader, each.from, today))
+  Forwarding { from, to } = forwarding else return self
+  Envelope { letter: @letter, trip: trip_between(from, to, today, fog) }
 }

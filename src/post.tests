@@ -23,3 +23,25 @@ test "fog lets a later letter overtake an earlier one" {
   expect post.collect(:partner, :lorne, 5) == [second]
   expect post.collect(:partner, :lorne, 6) == [first]
 }
+
+const lorne_to_haven = Forwarding { from: :lorne, to: :haven }
+
+test "a letter that's sent on is collected only at the end of its new trip" {
+  letter = letter_by(:you, 1, :ask, :haven, 9)
+  var post = Post.new()
+  post.mail(letter, 0)
+  post.send_on(:partner, [lorne_to_haven], 4, 1)
+  expect post.envelopes[0].trip == Trip { from: :lorne, to: :haven, left: 4, lands: 7 }
+  expect post.collect(:partner, :lorne, 7) == [] and post.collect(:partner, :haven, 6) == []
+  expect post.collect(:partner, :haven, 7) == [letter]
+}
+
+test "a letter isn't sent on before it lands, by its writer's address, or by another port's" {
+  (reader, from, today) =
+    each((Who.partner, Port.lorne, 3), (Who.you, Port.lorne, 4), (Who.partner, Port.alder, 4))
+  var post = Post.new()
+  post.mail(letter_by(:you, 1, :ask, :haven, 9), 0)
+  before = copy post
+  post.send_on(reader, [Forwarding { from, to: :haven }], today, 0)
+  expect post == before
+}

@@ -54,7 +54,7 @@ fn draw_journey(edit frame: Frame, pages: [Page], who: Who) {
   today = pages[pages.size - 1]
   for envelope in today.envelopes {
     if envelope.letter.writer == who {
-      sheet.draw_letter(edit frame, envelope.letter, envelope.lands, today.day)
+      sheet.draw_letter(edit frame, who, envelope.trip, today.day)
     }
   }
 

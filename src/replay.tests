@@ -114,7 +114,7 @@ fn expect_letters(panel: Str, page: Page, who: Who, read_before: Int) {
 
   // A port or a ship can cover a letter, so the chart may show fewer.
   expect panel.count("✉") <= page.envelopes.count(envelope => {
-    envelope.letter.writer == who and envelope.letter.written < page.day < envelope.lands
+    envelope.letter.writer == who and envelope.trip.left < page.day < envelope.trip.lands
   })
 }
 
@@ -135,7 +135,7 @@ test "each half of the screen shows where its traveler was that day, and what th
     is_crossing = Who.all
         .map(who => {
           page.envelopes.count(
-            envelope => envelope.letter.writer == who and envelope.lands > page.day
+            envelope => envelope.letter.writer == who and envelope.trip.lands > page.day
           )
         })
         .min()

@@ -4,7 +4,7 @@
 import ./chart { Line, Port }
 import ./letters { Day, Letter }
 import ./partner
-import ./post { Envelope, Fog }
+import ./post { Envelope, Fog, Forwarding, Trip }
 import ./traveler { Draft, Place, Storm, Traveler }
 
 // Returns the traveler after boarding for a port, or as they were if there's none.
@@ -34,6 +34,11 @@ pub fn after_partners_turn(me: Traveler, today: Day, storm: Storm) -> Traveler {
   after_sailing(written, partner.next_port(written, today), today, storm, none)
 }
 
+// The trip begins on this day, and takes the mail's usual time and the fog.
+spec fn leaves_on(trip: Trip, day: Int, fog: Fog) -> Bool {
+  trip.left == day and trip.lands == day + post.mail_days(trip.from, trip.to) + fog
+}
+
 // The post gains the letter that was just written, if there is one, and it's late by just the fog.
 pub spec fn is_mailed(
   before: Traveler,
@@ -43,10 +48,12 @@ pub spec fn is_mailed(
   fog: Fog,
 ) -> Bool {
   if after.sent == before.sent { return envelopes == old_envelopes }
-  Envelope { letter, lands } = envelopes.last() else return false
+  Envelope { letter, trip } = envelopes.last() else return false
   after.sent == before.sent + [letter]
     and envelopes[..envelopes.size - 1] == old_envelopes
-    and lands == letter.written + post.mail_days(letter.from, letter.to) + fog
+    and trip.from == letter.from
+    and trip.to == letter.to
+    and leaves_on(trip, letter.written, fog)
 }
 
 pub spec fn copies_in(envelopes: [Envelope], letter: Letter) -> Int {
@@ -64,8 +71,29 @@ pub spec fn is_accounted_for(writer: Traveler, reader: Traveler, envelopes: [Env
 // Whether this envelope is for this traveler, and both have reached the same port.
 pub spec fn are_together(envelope: Envelope, reader: Traveler, today: Int) -> Bool {
   envelope.letter.writer != reader.who
-    and envelope.lands <= today
-    and reader.place == :ashore(envelope.letter.to)
+    and envelope.trip.lands <= today
+    and reader.place == :ashore(envelope.trip.to)
+}
+
+// Whether this envelope is for this traveler, and has landed where they have an address.
+pub spec fn is_at_an_address(envelope: Envelope, reader: Traveler, today: Int) -> Bool {
+  envelope.letter.writer != reader.who
+    and envelope.trip.lands <= today
+    and any forwarding in reader.forwardings { forwarding.from == envelope.trip.to }
+}
+
+// The same letter leaves today, from where it landed, for the address that its reader left there.
+pub spec fn is_sent_on(
+  before: Envelope,
+  after: Envelope,
+  reader: Traveler,
+  today: Int,
+  fog: Fog,
+) -> Bool {
+  after.letter == before.letter
+    and after.trip.from == before.trip.to
+    and reader.forwardings.has(Forwarding { from: after.trip.from, to: after.trip.to })
+    and leaves_on(after.trip, today, fog)
 }
 
 // Overnight, a traveler gains all the letters that they're together with, and no others.

@@ -1,7 +1,8 @@
 // Draws the sea chart, scaled to fill a frame. Draw the sea first and the ports last.
 import extra/tui { Color, Frame, Style }
 import ./chart { Lane, Line, Port }
-import ./letters { Letter, Who }
+import ./letters { Who }
+import ./post { Trip }
 import ./traveler { Belief, Place }
 
 // On a narrower frame, a port is shown by its first letter.
@@ -84,11 +85,11 @@ pub fn draw_fare(edit frame: Frame, lane: Lane) {
 }
 
 // Draws a letter if it's under way.
-pub fn draw_letter(edit frame: Frame, letter: Letter, lands: Int, today: Int) {
-  (done, days) = (today - letter.written, lands - letter.written)
-  style = Style { color: traveler_color(letter.writer), bold: true }
+pub fn draw_letter(edit frame: Frame, writer: Who, trip: Trip, today: Int) {
+  (done, days) = (today - trip.left, trip.lands - trip.left)
+  style = Style { color: traveler_color(writer), bold: true }
   if 0 < done < days {
-    (column, row) = cell_between(frame, letter.from, letter.to, done, days)
+    (column, row) = cell_between(frame, trip.from, trip.to, done, days)
     frame.put(column, row, "✉ ", style)
   }
 }

@@ -83,12 +83,12 @@ pub fn remarks(page: Page) -> List<Text> {
 
   lines.push(agreement(meeting_of(page.you), meeting_of(page.partner)))
 
-  at_sea = page.envelopes.filter(envelope => envelope.lands > page.day)
+  at_sea = page.envelopes.filter(envelope => envelope.trip.lands > page.day)
   if Who.all.all(who => at_sea.any(envelope => envelope.letter.writer == who)) {
     lines.push("Your letters are crossing at sea.")
   }
 
-  waiting = page.envelopes.filter(envelope => envelope.lands <= page.day)
+  waiting = page.envelopes.filter(envelope => envelope.trip.lands <= page.day)
   if not waiting.is_empty() { lines.push(unread(waiting)) }
   lines
 }
@@ -116,7 +116,7 @@ fn agreement(yours: Meeting?, theirs: Meeting?) -> Text {
 }
 
 fn unread(waiting: [Envelope]) -> Text {
-  ports = Set.of(waiting.map(envelope => envelope.letter.to)).map(port => port.title)
+  ports = Set.of(waiting.map(envelope => envelope.trip.to)).map(port => port.title)
   places = if ports.size > max_named_ports { "{ports.size} ports" } else { ports.join(", ") }
   "{waiting.size.with_noun("letter lies", "letters lie")} unread at {places}."
 }

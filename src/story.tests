@@ -5,9 +5,10 @@ import ./samples { letter_by }
 import ./traveler { Draft }
 
 // In this deal you're at Alder, and on day 1 Robin writes from Marram to ask for Gannet.
-fn crossed_letters() -> List<Page> {
+fn crossed_letters(first_address: Port? = none) -> List<Page> {
   var game = Game.new(2)
   game.mail(Draft { card: :promise, meeting: Meeting { port: :haven, day: 10 }, to: :marram })
+  game.end_day(:dunlin, first_address)
   while game.ending() is none { game.end_day(partner.next_port(game.you, game.today)) }
   game.story() else panic("the game hasn't ended")
 }
@@ -30,8 +31,14 @@ test "the remarks tell what neither could see" {
     "You're counting on Haven, but Robin is counting on Gannet.",
     "Your letters are crossing at sea.",
   ]
+  expect remarks(pages[pages.size - 1]) == ["You agree on Haven by day 10."]
+}
+
+test "an unread letter is said to lie where it really does" {
+  port = each(Port.alder, Port.corra)
+  pages = crossed_letters(port)
   expect remarks(pages[pages.size - 1])
-    == ["You agree on Haven by day 10.", "1 letter lies unread at Alder."]
+    == ["You agree on Haven by day 10.", "1 letter lies unread at {port.title}."]
 }
 
 fn waiting_at(who: Who, port: Port) -> Traveler { Traveler.new(who, port, :gannet, [:jade]) }

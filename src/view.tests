@@ -134,8 +134,8 @@ test "the chart's marks follow your letters" {
   expect not screen_after(until_first_letter + "\r3\r").contains("♥")
 }
 
-test "a letter isn't seen by someone who has left its port" {
-  expect after_typing(deal, "d\r" + until_first_letter).0.game.you.received.is_empty()
+test "a letter isn't seen by someone who has left its port, and no address" {
+  expect after_typing(deal, "pa\rd\r" + until_first_letter).0.game.you.received.is_empty()
 }
 
 const left = "\x1b[D"
@@ -237,8 +237,9 @@ test "a card is refused at sea, and after the day's letter" {
   expect screen_after("1\r\r\r2").contains("only one letter a day")
 }
 
-// You promise Haven, sail there by Dunlin, and wait until Robin comes.
-const winning_keys = "1h\r\r\r\r \r" + " ".repeat(10)
+// You promise Haven, sail there by Dunlin, put away the letter that follows you, and wait until
+// Robin comes.
+const winning_keys = "1h\r\r\r\r \r    \r" + " ".repeat(10)
 
 test "the game ends with the meeting, and Space can't skip past that" {
   expect screen_after(winning_keys).contains("There's Robin, on the quay at Haven!")
@@ -246,7 +247,7 @@ test "the game ends with the meeting, and Space can't skip past that" {
 
 test "the ending comes up on the morning that you meet, and names the port and the day" {
   var wins = Set<Text>()
-  for seed in 0..40 {
+  for seed in 0..90 {
     var app = App.new(u32(seed))
     while app.game.ending() is none {
       expect app.mode is not :ended
@@ -292,7 +293,7 @@ test "the replay plays by itself and stops at the end, and the arrows step throu
 
 test "the replay's line about unread letters fits, when they lie at eight ports" {
   letters_keys = "1\r\rk\r 3f\r 1\r\re\r 3i\r 1\r\rl\r 2\r\rc\r 2\r\rh\r"
-  screen = screen_after("d\r {letters_keys}{" ".repeat(8)}\r{right.repeat(13)}")
+  screen = screen_after("pa\rd\r {letters_keys}{" ".repeat(8)}\r{right.repeat(13)}")
   expect screen.contains("8 letters lie unread at 8 ports.") and not screen.contains("…")
 }
 

@@ -1,0 +1,107 @@
+// Whole games in which mail is sent on, played by their keys.
+import extra/term_ui as ui
+import ./app { App }
+import ./view
+
+fn type_keys(edit app: App, keys: Str) -> Text {
+  var session = ui.Session.new((80, 24))
+  session.send_keys(keys, uses_alt: false)
+  screen = session.render((edit provider) => with ui.View = edit provider { view.show(edit app) })
+  expect not screen.text().contains("…")
+  screen.text()
+}
+
+// Types each move's keys on its day. Otherwise it puts away letters and waits, until the morning of
+// day `until` or the ending.
+fn played(seed: u32, moves: [(Int, Str)], until: Int) -> App {
+  var app = App.new(seed)
+  while app.game.today < until and app.game.ending() is none {
+    while app.mode is :reading(_) { _ = type_keys(edit app, "\r") }
+    today = app.game.today
+    _ = type_keys(edit app, moves.first_where(move => move.0 == today).map(move => move.1) else " ")
+    expect app.game.today == today + 1
+  }
+
+  app
+}
+
+fn screen_of(take start: App, keys: Str = "") -> Text {
+  var app = start
+  type_keys(edit app, keys)
+}
+
+fn replay_of(app: App, day: Int) -> Text { screen_of(app, "\r" + "\x1b[C".repeat(day - 1)) }
+
+test "a letter follows you" {
+  moves: [(Int, Str); 2] = [(1, "1h\r\rm\r\r"), (3, "\r")]
+  expect played(2, moves, 7).game.you.received.is_empty()
+  opened = screen_of(played(2, moves, 8))
+  expect opened.contains("Ask, written at Marram on day 1")
+  expect opened.contains("Old news") and opened.contains("The plan is Haven by day 10.")
+
+  ended = played(2, moves, 17)
+  expect screen_of(ended).contains("at Haven! You meet on day 9.")
+}
+
+test "mail that's held stays where it landed" {
+  moves: [(Int, Str); 2] = [(1, "1h\r\rm\rpa\r\r"), (3, "\r")]
+  ended = played(2, moves, 17)
+  expect ended.game.you.received.is_empty() and screen_of(ended).contains("You meet on day 9.")
+  for day in 4..9 {
+    expect screen_of(played(2, moves, day), "r").contains("Your addresses: Dunlin to Haven.")
+  }
+
+  for day in 1..=9 {
+    expect replay_of(ended, day).contains("1 letter lies unread at Alder.") == (day >= 4)
+  }
+}
+
+test "the first letter can come last, and is no newer for it" {
+  moves: [(Int, Str); 3] = [(1, "1g\r\ra\rk\r"), (4, "j\r"), (5, "g\r")]
+  seventh = played(21, moves, 7)
+  expect screen_of(seventh).contains("Cancel, written at Alder on day 4")
+  expect screen_of(seventh, "\r").contains("Ask, written at Alder on day 5")
+  expect played(21, moves, 8).game.you.received.size == 2
+
+  opened = screen_of(played(21, moves, 9))
+  expect opened.contains("Ask, written at Alder on day 1") and opened.contains("be at Haven")
+  expect opened.contains("The plan is Fulmar by day 15.")
+}
+
+test "mail can be sent ahead, and waits there" {
+  moves: [(Int, Str); 3] = [(1, "1g\r\ra\rpg\rk\r"), (4, "j\r"), (5, "g\r")]
+  expect played(21, moves, 6).game.you.received.is_empty()
+  seventh = played(21, moves, 7)
+  list = screen_of(seventh, "\r\r\rr")
+  expect seventh.game.you.received.size == 3 and list.contains("The plan is Fulmar by day 15.")
+  expect list.contains("Your addresses: Marram to Gannet, Kestrel to Jasper, Jasper to Gannet.")
+
+  ended = played(21, moves, 17)
+  expect not replay_of(ended, 5).contains("unread")
+  expect replay_of(ended, 6).contains("unread at Gannet.")
+}
+
+test "a letter follows Robin" {
+  moves: [(Int, Str); 2] = [(1, "1h\r\x1b[C\x1b[C\x1b[C\x1b[C\rb\rk\r"), (3, "h\r")]
+  ended = played(14, moves, 17)
+  expect screen_of(ended).contains("at Haven! You meet on day 13.")
+  eleventh = replay_of(ended, 11)
+  expect eleventh.contains("Reads day 1's Promise: Haven by 14")
+  expect eleventh.contains("││At Gannet")
+}
+
+test "an address lapses in time for a letter that lands when you do" {
+  moves: [(Int, Str); 2] = [(1, "b\r"), (3, "a\r")]
+  fourth = played(39, moves, 4)
+  expect screen_of(fourth).contains("A letter from Robin! Ask")
+    and screen_of(fourth).contains("@Alder")
+  expect screen_of(fourth, "\rr").contains("Your addresses: Brine to Alder.")
+}
+
+test "a letter can go in a circle, until the game ends" {
+  moves: [(Int, Str); 2] = [(1, "d\r"), (3, "pa\rh\r")]
+  ended = played(2, moves, 17)
+  expect ended.game.ending() == :missed
+  expect ended.game.you.letters().all(letter => letter.written != 1)
+  expect replay_of(ended, 17).contains("unread at Dunlin")
+}
