@@ -37,6 +37,7 @@ test "a letter follows you" {
   expect played(2, moves, 7).game.you.received.is_empty()
   opened = screen_of(played(2, moves, 8))
   expect opened.contains("Ask, written at Marram on day 1")
+  expect opened.contains("Sent on by Alder and Dunlin.")
   expect opened.contains("Old news") and opened.contains("The plan is Haven by day 10.")
 
   ended = played(2, moves, 17)
@@ -65,6 +66,7 @@ test "the first letter can come last, and is no newer for it" {
 
   opened = screen_of(played(21, moves, 9))
   expect opened.contains("Ask, written at Alder on day 1") and opened.contains("be at Haven")
+  expect opened.contains("Sent on by Marram, Kestrel and Jasper.")
   expect opened.contains("The plan is Fulmar by day 15.")
 }
 
@@ -95,6 +97,7 @@ test "an address lapses in time for a letter that lands when you do" {
   fourth = played(39, moves, 4)
   expect screen_of(fourth).contains("A letter from Robin! Ask")
     and screen_of(fourth).contains("@Alder")
+  expect not screen_of(fourth).contains("Sent on")
   expect screen_of(fourth, "\rr").contains("Your addresses: Brine to Alder.")
 }
 

@@ -202,13 +202,13 @@ fn wake(edit me: Traveler, edit mail: Post, today: Day, fortune: luck.Fortune) {
   claim is_next_morning(old me, me, today, fortune.ticket)
   claim is_delivered(old mail.envelopes, old me, me, today)
   claim every letter: Letter {
-    me.received.count_of(letter) + rules.copies_in(mail.envelopes, letter)
-      == (old me.received).count_of(letter) + rules.copies_in(old mail.envelopes, letter)
+    me.news().count_of(letter) + rules.copies_in(mail.envelopes, letter)
+      == (old me).news().count_of(letter) + rules.copies_in(old mail.envelopes, letter)
   }
 
   claim every letter: Letter {
     if letter.writer == me.who {
-      me.received.count_of(letter) == (old me.received).count_of(letter)
+      me.news().count_of(letter) == (old me).news().count_of(letter)
     }
   }
 

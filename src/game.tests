@@ -65,8 +65,8 @@ fn model_address(story: [Page], moves: [Move], who: Who, port: Port, day: Int) -
   if chosen == port { none } else { chosen else voyage.lane.to }
 }
 
-// Where a letter is, or is bound for, when it lands there, and whether it has been read.
-data Fate { port: Port, lands: Int, is_read: Bool = false }
+// Where a letter is, or is bound for, when it lands there, how it came, and whether it's read.
+data Fate { port: Port, lands: Int, sent_on_by: List<Port> = [], is_read: Bool = false }
 
 // Follows one letter to the end of a story.
 fn model_fate(seed: u32, story: [Page], moves: [Move], letter: Letter) -> Fate {
@@ -80,6 +80,7 @@ fn model_fate(seed: u32, story: [Page], moves: [Move], letter: Letter) -> Fate {
     if fate.lands != page.day or is_met(page) or page.day == last_day { continue }
     next = model_address(story, moves, writer.other(), fate.port, page.day) else continue
     fate.lands = model_landing(seed, writer, fate.port, next, page.day)
+    fate.sent_on_by.push(fate.port)
     fate.port = next
   }
 
@@ -95,14 +96,15 @@ fn compare_with_model(seed: u32, moves: [Move]) -> Int {
   story = play(Game.new(seed), moves)
   var read_elsewhere = List<Letter>()
   for page in story {
-    read_by_now = page.you.received + page.partner.received
+    read_by_now = page.you.news() + page.partner.news()
     found = read_by_now + page.envelopes.map(envelope => envelope.letter)
     sent = page.you.sent + page.partner.sent
     expect found.size == sent.size and sent.all(letter => found.has(letter))
 
     for letter in sent {
       fate = model_fate(seed, story[..page.day], moves, letter)
-      expect page.traveler(letter.writer.other()).received.has(letter) == fate.is_read
+      delivery = post.Delivery { letter, sent_on_by: fate.sent_on_by }
+      expect page.traveler(letter.writer.other()).received.has(delivery) == fate.is_read
       if page.envelopes.first_where(each => each.letter == letter) is some(envelope) {
         expect envelope.trip.to == fate.port and envelope.trip.lands == fate.lands
       } else {
@@ -176,7 +178,7 @@ test "when fog holds up your first letter, your partner keeps to the second" {
   }
 
   while game.today < 7 { game.end_day(none) }
-  expect game.partner.received == game.you.sent.reversed()
+  expect game.partner.news() == game.you.sent.reversed()
   expect game.partner.plan() == :standing(game.you.sent[1])
 }
 
@@ -189,7 +191,7 @@ test "when fog holds up your second letter, a plan that your partner makes meanw
   }
 
   while game.today < 7 { game.end_day(none) }
-  expect game.partner.received == game.you.sent
+  expect game.partner.news() == game.you.sent
   expect game.partner.can_keep(game.you.sent[1].meeting, game.today)
   :standing(plan) = game.partner.plan() else panic("your partner has no plan")
   expect plan.writer is :partner and plan.written == 5 and plan.meeting.port == :gannet

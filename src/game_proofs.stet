@@ -28,13 +28,13 @@ pub fn partner_does_not_peek(
 
 // In every game, the letters that either traveler holds are ones whose order can't matter.
 pub proof fn nobody_holds_two_from_one_day(game: Game) {
-  claim letters.is_one_a_day(game.you.sent + game.you.received)
-  claim letters.is_one_a_day(game.partner.sent + game.partner.received)
+  claim letters.is_one_a_day(game.you.sent + game.you.news())
+  claim letters.is_one_a_day(game.partner.sent + game.partner.news())
 }
 
 // Had the partner's letters come in any other order, it would believe the same and sail the same.
 pub proof fn partner_ignores_arrival_order(game: Game, shuffled: Traveler) {
-  require is_permutation(game.partner.received, shuffled.received)
+  require is_permutation(game.partner.news(), shuffled.news())
   require shuffled.who == game.partner.who and shuffled.sent == game.partner.sent
   require shuffled.place == game.partner.place and shuffled.tickets == game.partner.tickets
   require shuffled.sweethearts_home == game.partner.sweethearts_home

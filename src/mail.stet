@@ -2,7 +2,8 @@
 import extra/term_ui as ui
 import extra/tui { Run, Style }
 import ./chart { Port }
-import ./letters { Day, Letter }
+import ./letters { Day }
+import ./post { Delivery }
 import ./sheet
 import ./traveler { Traveler }
 import ./words
@@ -36,7 +37,8 @@ pub fn show_list(you: Traveler, count: Size) {
   }
 }
 
-pub fn show_letter(you: Traveler, letter: Letter, today: Day) {
+pub fn show_letter(you: Traveler, delivery: Delivery, today: Day) {
+  Delivery { letter, sent_on_by } = delivery
   ink = Style { color: sheet.traveler_color(letter.writer) }
   postmark = "{letter.card.title}, written at {letter.from.title} on day {letter.written}"
   ui.panel(
@@ -47,6 +49,8 @@ pub fn show_letter(you: Traveler, letter: Letter, today: Day) {
       ui.column(height: :fixed(2), () => ui.text(words.prose(letter), style: Style {
         italic: true,
       }))
+
+      if not sent_on_by.is_empty() { ui.label(words.sent_on_by(sent_on_by), style: ink) }
     },
   )
 

@@ -145,7 +145,7 @@ fn drawbacks(me: Traveler, port: Port, today: Day) -> (Bool, Int, Int) {
 // Whether the sweetheart has called off a meeting at this port, or never came to one proposed
 // there.
 fn has_fallen_through(me: Traveler, port: Port, today: Day) -> Bool {
-  me.received.any(letter => letter.card is :cancel and letter.meeting.port == port)
+  me.news().any(letter => letter.card is :cancel and letter.meeting.port == port)
     or me.sent.any(letter => {
       letter.card is not :cancel and letter.meeting.port == port and letter.meeting.day < today
     })

@@ -1,12 +1,12 @@
 import ./chart { Line }
-import ./samples { letter_by }
+import ./samples { direct, letter_by }
 
 // With these, Lorne is four days from Gannet, and Haven is out of reach.
 const tickets: List<Line> = [:amber, :jade, :jade]
 
 fn at_lorne(hand: [Line], received: [Letter]) -> Traveler {
   var me = Traveler.new(:partner, :lorne, :alder, hand)
-  me.receive(received)
+  me.receive(direct(received))
   me
 }
 

@@ -43,7 +43,10 @@ pub fn first_trip(letter: Letter, fog: Fog) -> Trip {
 }
 
 // A letter that has been mailed and not yet collected. It's on this trip, or lies at the end of it.
-pub data Envelope { letter: Letter, trip: Trip }
+pub data Envelope { letter: Letter, sent_on_by: List<Port> = [], trip: Trip }
+
+// All that a reader learns from the post: a letter, and the ports that sent it on, in order.
+pub data Delivery { letter: Letter, sent_on_by: List<Port> }
 
 pub type Post { pub readonly envelopes: List<Envelope> = [] }
   // No letter lands on the day that it's written, or before a mail boat could bring it.
@@ -77,8 +80,9 @@ pub fn Envelope.is_waiting_for(self, reader: Who, port: Port, today: Day) -> Boo
 }
 
 // Hands over all that's waiting at this port for this reader, and keeps the rest.
-pub fn Post.collect(edit self, reader: Who, port: Port, today: Day) -> List<Letter> {
-  claim every letter in result {
+pub fn Post.collect(edit self, reader: Who, port: Port, today: Day) -> List<Delivery> {
+  claim every delivery in result {
+    letter = delivery.letter
     letter.writer != reader
       and letter.written < today
       and any envelope in old @envelopes { envelope.letter == letter and envelope.trip.to == port }
@@ -86,13 +90,13 @@ pub fn Post.collect(edit self, reader: Who, port: Port, today: Day) -> List<Lett
 
   claim result.size + @envelopes.size == (old @envelopes).size
   claim every letter: Letter {
-    result.count_of(letter) + @envelopes.count(each => each.letter == letter)
+    result.count(each => each.letter == letter) + @envelopes.count(each => each.letter == letter)
       == (old @envelopes).count(each => each.letter == letter)
   }
 
   waiting = @envelopes.filter(envelope => envelope.is_waiting_for(reader, port, today))
   @envelopes.retain(envelope => not envelope.is_waiting_for(reader, port, today))
-  waiting.map(envelope => envelope.letter)
+  waiting.map(envelope => Delivery { letter: envelope.letter, sent_on_by: envelope.sent_on_by })
 }
 
 // Sends on all that has landed for this reader where they've left an address. `fog` is the
@@ -111,5 +115,9 @@ fn Envelope.forwarded(
 ) -> Envelope {
   forwarding = forwardings.first_where(each => @is_waiting_for(reader, each.from, today))
   Forwarding { from, to } = forwarding else return self
-  Envelope { letter: @letter, trip: trip_between(from, to, today, fog) }
+  Envelope {
+    letter: @letter,
+    sent_on_by: @sent_on_by + [from],
+    trip: trip_between(from, to, today, fog),
+  }
 }

@@ -1,4 +1,4 @@
-import ./samples { letter_by }
+import ./samples { direct, letter_by }
 
 expect mail_days(:alder, :lorne) == 3 and mail_days(:alder, :gannet) == 2
 expect mail_days(:alder, :alder) == 1
@@ -10,7 +10,7 @@ test "a letter can be collected once, by its reader, at its port, after it lands
   expect post.collect(:partner, :lorne, 3) == []
   expect post.collect(:partner, :marram, 4) == []
   expect post.collect(:you, :lorne, 4) == []
-  expect post.collect(:partner, :lorne, each(4, letters.last_day)) == [letter]
+  expect post.collect(:partner, :lorne, each(4, letters.last_day)) == direct([letter])
   expect post.collect(:partner, :lorne, letters.last_day) == []
 }
 
@@ -20,8 +20,8 @@ test "fog lets a later letter overtake an earlier one" {
   var post = Post.new()
   post.mail(first, 2)
   post.mail(second, 0)
-  expect post.collect(:partner, :lorne, 5) == [second]
-  expect post.collect(:partner, :lorne, 6) == [first]
+  expect post.collect(:partner, :lorne, 5) == direct([second])
+  expect post.collect(:partner, :lorne, 6) == direct([first])
 }
 
 const lorne_to_haven = Forwarding { from: :lorne, to: :haven }
@@ -33,7 +33,7 @@ test "a letter that's sent on is collected only at the end of its new trip" {
   post.send_on(:partner, [lorne_to_haven], 4, 1)
   expect post.envelopes[0].trip == Trip { from: :lorne, to: :haven, left: 4, lands: 7 }
   expect post.collect(:partner, :lorne, 7) == [] and post.collect(:partner, :haven, 6) == []
-  expect post.collect(:partner, :haven, 7) == [letter]
+  expect post.collect(:partner, :haven, 7) == [Delivery { letter, sent_on_by: [:lorne] }]
 }
 
 test "a letter isn't sent on before it lands, by its writer's address, or by another port's" {

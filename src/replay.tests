@@ -96,7 +96,7 @@ fn expect_whereabouts(panel: Str, me: Traveler, day: Int) {
 // The diary has a line for each letter read and mailed that day, and the chart has those at sea.
 fn expect_letters(panel: Str, page: Page, who: Who, read_before: Int) {
   me = page.traveler(who)
-  collected = me.received[read_before..]
+  collected = me.news()[read_before..]
   if collected.size > 2 {
     expect panel.contains("Reads {collected.size} letters")
   } else {

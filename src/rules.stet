@@ -4,7 +4,7 @@
 import ./chart { Line, Port }
 import ./letters { Day, Letter }
 import ./partner
-import ./post { Envelope, Fog, Forwarding, Trip }
+import ./post { Delivery, Envelope, Fog, Forwarding, Trip }
 import ./traveler { Draft, Place, Storm, Traveler }
 
 // Returns the traveler after boarding for a port, or as they were if there's none.
@@ -48,9 +48,10 @@ pub spec fn is_mailed(
   fog: Fog,
 ) -> Bool {
   if after.sent == before.sent { return envelopes == old_envelopes }
-  Envelope { letter, trip } = envelopes.last() else return false
+  Envelope { letter, sent_on_by, trip } = envelopes.last() else return false
   after.sent == before.sent + [letter]
     and envelopes[..envelopes.size - 1] == old_envelopes
+    and sent_on_by.is_empty()
     and trip.from == letter.from
     and trip.to == letter.to
     and leaves_on(trip, letter.written, fog)
@@ -64,7 +65,7 @@ pub spec fn copies_in(envelopes: [Envelope], letter: Letter) -> Int {
 pub spec fn is_accounted_for(writer: Traveler, reader: Traveler, envelopes: [Envelope]) -> Bool {
   every letter: Letter {
     in_post = if letter.writer == writer.who { copies_in(envelopes, letter) } else { 0 }
-    writer.sent.count_of(letter) == reader.received.count_of(letter) + in_post
+    writer.sent.count_of(letter) == reader.news().count_of(letter) + in_post
   }
 }
 
@@ -91,9 +92,14 @@ pub spec fn is_sent_on(
   fog: Fog,
 ) -> Bool {
   after.letter == before.letter
+    and after.sent_on_by == before.sent_on_by + [before.trip.to]
     and after.trip.from == before.trip.to
     and reader.forwardings.has(Forwarding { from: after.trip.from, to: after.trip.to })
     and leaves_on(after.trip, today, fog)
+}
+
+spec fn opened(envelope: Envelope) -> Delivery {
+  Delivery { letter: envelope.letter, sent_on_by: envelope.sent_on_by }
 }
 
 // Overnight, a traveler gains all the letters that they're together with, and no others.
@@ -103,13 +109,13 @@ pub spec fn is_delivered(
   after: Traveler,
   today: Int,
 ) -> Bool {
-  (every letter in after.received {
-    before.received.has(letter) or any envelope in envelopes {
-      envelope.letter == letter and are_together(envelope, after, today)
+  (every delivery in after.received {
+    before.received.has(delivery) or any envelope in envelopes {
+      opened(envelope) == delivery and are_together(envelope, after, today)
     }
   })
     and every envelope in envelopes {
-      if are_together(envelope, after, today) { after.received.has(envelope.letter) }
+      if are_together(envelope, after, today) { after.received.has(opened(envelope)) }
     }
 }
 

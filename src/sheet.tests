@@ -11,7 +11,7 @@ fn whole_chart(size: (Int, Int)) -> Frame {
 }
 
 test "no name or fare hides another" {
-  text = whole_chart((each(80, 81, 120, 250), each(13..30))).text()
+  text = whole_chart((each(80, 81, 120, 250), each(12..30))).text()
   expect Port.all.all(port => text.count(port.title) == 1)
   for lane in chart.lanes {
     alike = chart.lanes.count(other => other.line == lane.line and other.days == lane.days)

@@ -31,7 +31,7 @@ pub fn diary(pages: [Page], index: Size, who: Who) -> List<Text> {
   ]
 
   already_read = if index == 0 { 0 } else { pages[index - 1].traveler(who).received.size }
-  collected = me.received[already_read..]
+  collected = me.news()[already_read..]
   if collected.size > max_listed {
     lines.push("Reads {collected.size} letters")
   } else {

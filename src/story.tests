@@ -1,7 +1,7 @@
 import ./chart { Port }
 import ./game { Game }
 import ./partner
-import ./samples { letter_by }
+import ./samples { direct, letter_by }
 import ./traveler { Draft }
 
 // In this deal you're at Alder, and on day 1 Robin writes from Marram to ask for Gannet.
@@ -50,8 +50,8 @@ fn remarks_on(you: Traveler, robin: Traveler) -> List<Text> {
 test "the remarks say which of you is counting on a plan" {
   var you = waiting_at(:you, :alder), robin = waiting_at(:partner, :lorne)
   expect remarks_on(you, robin) == ["Neither of you has a plan."]
-  you.receive([letter_by(:partner, 1, :promise, :haven, 9)])
-  robin.receive([letter_by(:you, 1, :promise, :haven, 10)])
+  you.receive(direct([letter_by(:partner, 1, :promise, :haven, 9)]))
+  robin.receive(direct([letter_by(:you, 1, :promise, :haven, 10)]))
   expect remarks_on(you, waiting_at(:partner, :lorne)) == ["Only you are counting on Haven."]
   expect remarks_on(waiting_at(:you, :alder), robin) == ["Only Robin is counting on Haven."]
   expect remarks_on(you, robin) == ["You agree on Haven, but not on the day."]
@@ -68,7 +68,9 @@ test "ships are said to pass only on one lane" {
 test "a diary lists two letters that are read on one day, and counts any more" {
   var you = waiting_at(:you, :alder)
   count = each(2, 3)
-  you.receive(List.filled_by(count, index => letter_by(:partner, index + 1, :ask, :haven, 9)))
+  you.receive(
+    direct(List.filled_by(count, index => letter_by(:partner, index + 1, :ask, :haven, 9)))
+  )
   page = Page { day: 6, you, partner: waiting_at(:partner, :lorne), envelopes: [] }
   expect diary([page], 0, :you)[3..]
     == if count == 2 {

@@ -1,7 +1,7 @@
 // One traveler's hand, position, letters and addresses, which is all that the traveler knows.
 import ./chart { Lane, Line, Port, Route }
 import ./letters { Card, Day, Letter, Meeting, Plan, Who }
-import ./post { Forwarding }
+import ./post { Delivery, Forwarding }
 
 pub const writing_case: List<Card> = [:promise, :promise, :promise, :ask, :ask, :cancel, :cancel]
 
@@ -36,7 +36,7 @@ pub type Traveler {
   pub readonly tickets: List<Line>,
   pub readonly cards: List<Card> = writing_case,
   pub readonly sent: List<Letter> = [],
-  pub readonly received: List<Letter> = [],
+  pub readonly received: List<Delivery> = [],
   // The addresses that still stand, with the oldest first.
   pub readonly forwardings: List<Forwarding> = [],
 }
@@ -61,13 +61,16 @@ pub fn Traveler.port(self) -> Port? {
   if @place is :ashore(port) { port } else { none }
 }
 
-pub fn Traveler.letters(self) -> List<Letter> { @sent + @received }
+// Returns the letters received. The way that they came has no bearing on what they say.
+pub fn Traveler.news(self) -> List<Letter> { @received.map(delivery => delivery.letter) }
+
+pub fn Traveler.letters(self) -> List<Letter> { @sent + @news() }
 
 pub fn Traveler.plan(self) -> Plan {
-  claim result == letters.current_plan(@sent + @received)
+  claim result == letters.current_plan(@sent + @news())
 
   // No plan that has been received is newer than the one that's followed.
-  claim every letter in @received {
+  claim every letter in @news() {
     letter.card is :cancel or match result {
       :unmade => false
       :standing(plan) | :called_off(plan) => plan.written >= letter.written
@@ -81,11 +84,11 @@ pub fn Traveler.plan(self) -> Plan {
 pub fn Traveler.latest_news(self) -> Letter? {
   claim match result {
     none => @received.is_empty()
-    some(latest) => @received.has(latest)
-      and every other in @received { not letters.is_later(other, latest) }
+    some(latest) => @news().has(latest)
+      and every other in @news() { not letters.is_later(other, latest) }
   }
 
-  @received.max_by(letter => letter.recency())
+  @news().max_by(letter => letter.recency())
 }
 
 pub fn Traveler.belief(self) -> Belief {
@@ -251,4 +254,4 @@ pub fn Traveler.land_if_due(edit self, today: Day) {
 
 pub fn Traveler.draw_ticket(edit self, line: Line) { @tickets.push(line) }
 
-pub fn Traveler.receive(edit self, collected: [Letter]) { @received.extend(collected) }
+pub fn Traveler.receive(edit self, collected: [Delivery]) { @received.extend(collected) }

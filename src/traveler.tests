@@ -1,4 +1,4 @@
-import ./samples { letter_by }
+import ./samples { direct, letter_by }
 
 fn at_alder() -> Traveler { Traveler.new(:you, :alder, :lorne, [:jade, :amber]) }
 
@@ -61,7 +61,7 @@ test "a late letter with old news doesn't change what a traveler believes" {
   var you = at_alder()
   expect you.belief() == Belief { plan: :unmade, address: :lorne }
   newer = letter_by(:partner, 3, :promise, :haven, 9)
-  you.receive([newer])
-  you.receive([letter_by(:partner, 1, :promise, :fulmar, 9)])
+  you.receive(direct([newer]))
+  you.receive(direct([letter_by(:partner, 1, :promise, :fulmar, 9)]))
   expect you.belief() == Belief { plan: :standing(newer), address: :haven }
 }

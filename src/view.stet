@@ -83,8 +83,8 @@ fn helping(edit app: App) {
   if ui.is_pressed(:enter, help: "play") or ui.is_pressed(:escape) { app.mode = :sailing }
 }
 
-fn desk(children: fn()) {
-  ui.column(height: :fixed(desk_rows), padding: (1, 0), children)
+fn desk(rows: Size = desk_rows, children: fn()) {
+  ui.column(height: :fixed(rows), padding: (1, 0), children)
 }
 
 // Returns the port whose first letter was pressed, in either case.
@@ -149,7 +149,11 @@ fn sailing(edit app: App) {
 fn reading(edit app: App, index: Size) {
   (you, today) = (app.game.you, app.game.today)
   board.show(you, today, none)
-  desk(() => mail.show_letter(you, you.received[index], today))
+
+  // The ports that sent a letter on take a row from the chart.
+  delivery = you.received[index]
+  rows = if delivery.sent_on_by.is_empty() { desk_rows } else { desk_rows + 1 }
+  desk(rows, () => mail.show_letter(you, delivery, today))
   if ui.is_pressed(:enter, help: "put the letter away") { app.read_from(index + 1) }
 }
 

@@ -3,7 +3,7 @@ import ./app { with_game }
 import ./game { Game, with_you }
 import ./luck
 import ./partner
-import ./samples { letter_by }
+import ./samples { direct, letter_by }
 import ./traveler { Draft, Traveler }
 
 fn render(edit session: ui.Session, edit app: App) -> Text {
@@ -81,7 +81,7 @@ fn type_keys(edit app: App, keys: Str) -> Text {
 test "letters that are collected together each open in turn" {
   var app = before_several_letters()
   var screen = type_keys(edit app, " ")
-  collected = copy app.game.you.received
+  collected = app.game.you.news()
   expect collected.size >= 2
   for letter in collected {
     expect screen.contains("written at {letter.from.title} on day {letter.written}")
@@ -115,7 +115,7 @@ test "the list has room for every letter, and an address for every ticket" {
   }
 
   for day in 1..=7 {
-    you.receive([letter_by(:partner, day, :promise, :haven, 17)])
+    you.receive(direct([letter_by(:partner, day, :promise, :haven, 17)]))
   }
 
   for index, port in [Port.kestrel, :jasper, :gannet, :fulmar] {

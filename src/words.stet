@@ -87,6 +87,20 @@ pub fn prose(letter: Letter) -> Text {
   "Dearest, {business} {endearments[flourish % endearments.size]}"
 }
 
+// Joins some items as a sentence would, as in "1, 4 and 5".
+fn series(items: [Text]) -> Text {
+  last = items.size - 1
+  if last == 0 { items[0] } else { "{items[..last].join(", ")} and {items[last]}" }
+}
+
+// If more ports than this have sent a letter on, they're counted instead of named.
+const max_named_senders = 3
+
+pub fn sent_on_by(ports: [Port]) -> Text {
+  if ports.size > max_named_senders { return "Sent on {ports.size} times." }
+  "Sent on by {series(ports.map(port => "{port.title}"))}."
+}
+
 // Says what a letter that you've just collected does to the plan.
 pub fn verdict(letter: Letter, plan: Plan) -> Text {
   match plan {

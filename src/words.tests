@@ -17,3 +17,7 @@ test "your prospects depend on your tickets and the date" {
   expect prospects(you, Meeting { port: :corra, day: 9 }, 1) == "Your tickets don't reach it."
   expect prospects(you, Meeting { port: :alder, day: 9 }, 1) == "You're there."
 }
+
+expect sent_on_by([:alder]) == "Sent on by Alder."
+expect sent_on_by([:dunlin, :alder, :dunlin]) == "Sent on by Dunlin, Alder and Dunlin."
+expect sent_on_by([:alder, :dunlin, :alder, :dunlin]) == "Sent on 4 times."
