@@ -53,6 +53,7 @@ test "mail that's held stays where it landed" {
   }
 
   for day in 1..=9 {
+    expect replay_of(ended, day).contains("Has mail held at Alder") == (day == 1)
     expect replay_of(ended, day).contains("1 letter lies unread at Alder.") == (day >= 4)
   }
 }
@@ -79,8 +80,10 @@ test "mail can be sent ahead, and waits there" {
   expect list.contains("Your addresses: Marram to Gannet, Kestrel to Jasper, Jasper to Gannet.")
 
   ended = played(21, moves, 17)
+  expect replay_of(ended, 1).contains("Leaves an address: Marram to Gannet")
   expect not replay_of(ended, 5).contains("unread")
   expect replay_of(ended, 6).contains("unread at Gannet.")
+  expect replay_of(ended, 7).contains("Reads the letters of days 1, 4 and 5")
 }
 
 test "a letter follows Robin" {

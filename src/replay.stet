@@ -9,24 +9,29 @@ import ./sheet
 import ./story
 import ./words
 
-const diary_rows = 6
-const remark_rows = 3
+// On a busy day, the diaries or the remarks take the rows that the other leaves, and then the
+// charts'.
+const usual_diary_rows = 6
+const usual_remark_rows = 3
 
 pub fn show(pages: [Page], index: Size, ending: Ending) {
   page = pages[index]
-  board.heading(page.day)
-  ui.row(height: :fill, () => for who in Who.all { journey(pages, index, who) })
-
   var remarks = story.remarks(page)
   if index == pages.size - 1 { remarks.insert(0, story.outcome(ending, page.day)) }
+
+  text_rows = usual_diary_rows + usual_remark_rows
+  longest = max(story.diary(pages, index, :you).size, story.diary(pages, index, :partner).size)
+  diary_rows = max(longest, min(usual_diary_rows, text_rows - remarks.size))
+  remark_rows = max(remarks.size, text_rows - diary_rows)
+
+  board.heading(page.day)
+  ui.row(height: :fill, () => for who in Who.all { journey(pages, index, who, diary_rows) })
   ui.column(height: :fixed(remark_rows), padding: (1, 0), () => {
-    for row, remark in remarks.first_items(remark_rows) {
-      ui.label(remark, style: Style { bold: row == 0 })
-    }
+    for row, remark in remarks { ui.label(remark, style: Style { bold: row == 0 }) }
   })
 }
 
-fn journey(pages: [Page], index: Size, who: Who) {
+fn journey(pages: [Page], index: Size, who: Who, diary_rows: Size) {
   tickets = pages[index].traveler(who).tickets.map(line => line.suit).join(" ")
   title = "{words.name(who)}, with {if tickets.is_empty() { "no tickets" } else { tickets }}"
   ink = Style { color: sheet.traveler_color(who) }

@@ -53,7 +53,8 @@ test "a day is shown just the same if the game goes on quite differently" {
 
 // Returns the text of one traveler's panel, which takes half of the screen's width.
 fn panel_of(screen: Frame, who: Who) -> Text {
-  rows = screen.text().lines()[1..screen.rows - remark_rows - 1]
+  text = screen.text()
+  rows = text.lines().filter(row => row.starts_with("╭") or row.starts_with("│"))
   start = if who is :you { 0 } else { 40 }
   rows.map(row => row.char_list()[start..start + 40].map(char => "{char}").join("")).join("\n")
 }
@@ -88,6 +89,13 @@ fn expect_whereabouts(panel: Str, me: Traveler, day: Int) {
       and panel.contains("Sails from {voyage.lane.from.title}") == (voyage.left == day)
   }
 
+  // These games have only the usual addresses.
+  if me.place is :at_sea(voyage) and voyage.left == day {
+    expect panel.contains("Leaves an address: {voyage.lane.from.title} to {voyage.lane.to.title}")
+  } else {
+    expect not panel.contains("address")
+  }
+
   for line in chart.Line.all {
     expect panel.count(line.suit) == me.tickets.count(held => held == line)
   }
@@ -98,7 +106,7 @@ fn expect_letters(panel: Str, page: Page, who: Who, read_before: Int) {
   me = page.traveler(who)
   collected = me.news()[read_before..]
   if collected.size > 2 {
-    expect panel.contains("Reads {collected.size} letters")
+    expect panel.contains("Reads the letters of") and panel.contains(words.dates(collected))
   } else {
     expect panel.count("Reads ") == collected.size
     expect collected.all(
@@ -131,7 +139,7 @@ test "each half of the screen shows where its traveler was that day, and what th
       expect_letters(panel_of(screen, me.who), page, me.who, read_before)
     }
 
-    expect screen.text().contains(story.remarks(page)[0])
+    expect story.remarks(page).all(remark => screen.text().contains(remark))
     is_crossing = Who.all
         .map(who => {
           page.envelopes.count(

@@ -5,8 +5,11 @@ import ./post { Envelope }
 import ./traveler { Traveler }
 import ./words { partner_name }
 
-// Any more letters than this, read on one day, are summed up in a line.
+// Any more letters than this, read on one day, are given only by their dates.
 const max_listed = 2
+
+// A diary has this much room on the smallest screen.
+const diary_columns = 38
 
 // Any more ports than this may not fit on a line, so they're counted instead of named.
 const max_named_ports = 6
@@ -31,15 +34,17 @@ pub fn diary(pages: [Page], index: Size, who: Who) -> List<Text> {
   ]
 
   already_read = if index == 0 { 0 } else { pages[index - 1].traveler(who).received.size }
-  collected = me.news()[already_read..]
-  if collected.size > max_listed {
-    lines.push("Reads {collected.size} letters")
-  } else {
-    for letter in collected { lines.push("Reads day {letter.written}'s {brief(letter)}") }
-  }
+  lines.append(reading(me.news()[already_read..]))
 
   for letter in me.sent {
     if letter.written == page.day { lines.push("Mails {brief(letter)} → {letter.to.title}") }
+  }
+
+  if me.place is :at_sea(voyage) and voyage.left == page.day {
+    lines.push(match me.forwardings.first_where(each => each.from == voyage.lane.from) {
+      some(forwarding) => "Leaves an address: {words.address(forwarding)}"
+      none => "Has mail held at {voyage.lane.from.title}"
+    })
   }
 
   lines
@@ -49,6 +54,16 @@ pub fn diary(pages: [Page], index: Size, who: Who) -> List<Text> {
 pub proof fn diary_ignores_later_days(pages: [Page], other: [Page], index: Size, who: Who) {
   require index < pages.size, index < other.size, pages[..index + 1] == other[..index + 1]
   claim diary(pages, index, who) == diary(other, index, who)
+}
+
+fn reading(collected: [Letter]) -> List<Text> {
+  if collected.size <= max_listed {
+    return collected.map(letter => "Reads day {letter.written}'s {brief(letter)}")
+  }
+
+  (opening, dates) = ("Reads the letters of", words.dates(collected))
+  line = "{opening} {dates}"
+  if line.size <= diary_columns { [line] } else { [opening, "  {dates}"] }
 }
 
 fn brief(letter: Letter) -> Text {

@@ -65,7 +65,7 @@ test "ships are said to pass only on one lane" {
   expect remarks_on(you, robin)[0].contains("on the same lane") == (port == :alder)
 }
 
-test "a diary lists two letters that are read on one day, and counts any more" {
+test "a diary lists two letters that are read on one day, and dates any more" {
   var you = waiting_at(:you, :alder)
   count = each(2, 3)
   you.receive(
@@ -76,6 +76,14 @@ test "a diary lists two letters that are read on one day, and counts any more" {
     == if count == 2 {
       ["Reads day 1's Ask: Haven by 9", "Reads day 2's Ask: Haven by 9"]
     } else {
-      ["Reads 3 letters"]
+      ["Reads the letters of days 1, 2 and 3"]
     }
+}
+
+test "dates that don't fit on the line have one of their own" {
+  var you = waiting_at(:you, :alder)
+  you.receive(direct(List.filled_by(7, index => letter_by(:partner, 16 - index, :ask, :haven, 17))))
+  page = Page { day: 17, you, partner: waiting_at(:partner, :lorne), envelopes: [] }
+  expect diary([page], 0, :you)[3..]
+    == ["Reads the letters of", "  days 10, 11, 12, 13, 14, 15 and 16"]
 }

@@ -50,7 +50,9 @@ pub fn addresses(you: Traveler) -> Text {
   "Your addresses: {you.forwardings.map(forwarding => address(forwarding)).join(", ")}."
 }
 
-fn address(forwarding: Forwarding) -> Text { "{forwarding.from.title} to {forwarding.to.title}" }
+pub fn address(forwarding: Forwarding) -> Text {
+  "{forwarding.from.title} to {forwarding.to.title}"
+}
 
 pub fn name(who: Who) -> Str {
   if who is :you { "You" } else { partner_name }
@@ -91,6 +93,12 @@ pub fn prose(letter: Letter) -> Text {
 fn series(items: [Text]) -> Text {
   last = items.size - 1
   if last == 0 { items[0] } else { "{items[..last].join(", ")} and {items[last]}" }
+}
+
+// Says when some letters were written, as in "days 1, 4 and 5".
+pub fn dates(bundle: [Letter]) -> Text {
+  written = bundle.map(letter => letter.written).sorted().map(day => "{day}")
+  "{if bundle.size == 1 { "day" } else { "days" }} {series(written)}"
 }
 
 // If more ports than this have sent a letter on, they're counted instead of named.
