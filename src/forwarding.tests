@@ -32,6 +32,19 @@ fn screen_of(take start: App, keys: Str = "") -> Text {
 
 fn replay_of(app: App, day: Int) -> Text { screen_of(app, "\r" + "\x1b[C".repeat(day - 1)) }
 
+// Returns each of the replay's lines that has these words, with its day.
+fn told(ended: App, phrase: Str) -> List<Text> {
+  var found = List<Text>()
+  for day in 1..=ended.game.today {
+    screen = replay_of(ended, day)
+    for line in screen.lines() {
+      if line.contains(phrase) { found.push("{day}: {line.trim()}") }
+    }
+  }
+
+  found
+}
+
 test "a letter follows you" {
   moves: [(Int, Str); 2] = [(1, "1h\r\rm\r\r"), (3, "\r")]
   expect played(2, moves, 7).game.you.received.is_empty()
@@ -42,6 +55,10 @@ test "a letter follows you" {
 
   ended = played(2, moves, 17)
   expect screen_of(ended).contains("at Haven! You meet on day 9.")
+  expect told(ended, " sends ") == [
+    "4: Alder sends Robin's letter of day 1 on to Dunlin.",
+    "7: Dunlin sends Robin's letter of day 1 on to Haven.",
+  ]
 }
 
 test "mail that's held stays where it landed" {
@@ -69,6 +86,7 @@ test "the first letter can come last, and is no newer for it" {
   expect opened.contains("Ask, written at Alder on day 1") and opened.contains("be at Haven")
   expect opened.contains("Sent on by Marram, Kestrel and Jasper.")
   expect opened.contains("The plan is Fulmar by day 15.")
+  expect replay_of(played(21, moves, 17), 6).contains("Jasper sends Robin's letter of day 1 on")
 }
 
 test "mail can be sent ahead, and waits there" {
@@ -81,6 +99,7 @@ test "mail can be sent ahead, and waits there" {
 
   ended = played(21, moves, 17)
   expect replay_of(ended, 1).contains("Leaves an address: Marram to Gannet")
+  expect told(ended, " sends ") == ["4: Marram sends Robin's letter of day 1 on to Gannet."]
   expect not replay_of(ended, 5).contains("unread")
   expect replay_of(ended, 6).contains("unread at Gannet.")
   expect replay_of(ended, 7).contains("Reads the letters of days 1, 4 and 5")
@@ -93,6 +112,14 @@ test "a letter follows Robin" {
   eleventh = replay_of(ended, 11)
   expect eleventh.contains("Reads day 1's Promise: Haven by 14")
   expect eleventh.contains("││At Gannet")
+  expect told(ended, " sends your ") == [
+    "5: Brine sends your letter of day 1 on to Alder.",
+    "7: Alder sends your letter of day 1 on to Dunlin.",
+    "8: Dunlin sends your letter of day 1 on to Gannet.",
+  ]
+
+  // Until then, the chart has nothing to show once the letter's first trip is over.
+  for day in 5..13 { expect not screen_of(played(14, moves, day)).contains("✉") }
 }
 
 test "an address lapses in time for a letter that lands when you do" {
@@ -102,6 +129,7 @@ test "an address lapses in time for a letter that lands when you do" {
     and screen_of(fourth).contains("@Alder")
   expect not screen_of(fourth).contains("Sent on")
   expect screen_of(fourth, "\rr").contains("Your addresses: Brine to Alder.")
+  expect told(played(39, moves, 17), " sends ") == []
 }
 
 test "a letter can go in a circle, until the game ends" {
@@ -110,4 +138,8 @@ test "a letter can go in a circle, until the game ends" {
   expect ended.game.ending() == :missed
   expect ended.game.you.letters().all(letter => letter.written != 1)
   expect replay_of(ended, 17).contains("unread at Dunlin")
+
+  first_ask = told(ended, " sends ").filter(line => line.contains(" 1 ") or line.contains(" 1,"))
+  expect first_ask.map(line => line.cut_text(" sends ").0).join(", ")
+    == "4: Alder, 7: Dunlin, 8: Alder, 11: Dunlin, 12: Alder, 13: Dunlin, 14: Alder"
 }

@@ -6,6 +6,8 @@ import ./chart { Port }
 import ./game { Game, with_past }
 import ./letters { Card, Meeting, last_day }
 import ./partner
+import ./post { Envelope, Trip }
+import ./samples { letter_by }
 import ./traveler { Draft, Traveler }
 import ./view
 
@@ -209,4 +211,48 @@ fn scattered_game(seed: u32) -> Game {
 test "every day of the replay fits, however many letters go astray" {
   game = scattered_game(u32(each(0..deals)))
   for index in 0..game.today { expect not screen_of(game, index).text().contains("…") }
+}
+
+// Returns the replay's screen for a day with these envelopes in the post.
+fn screen_with(day: letters.Day, envelopes: [Envelope]) -> Frame {
+  var game = Game.new(2)
+  while game.ending() is none { game.end_day(none) }
+  var past = copy story_of(game)[..day]
+  past[day - 1].envelopes = copy envelopes
+  screen_of(with_past(game, past), day - 1)
+}
+
+fn sent_on(writer: Who, written: letters.Day, trip: Trip) -> Envelope {
+  Envelope { letter: letter_by(writer, written, :ask, :haven, 17), sent_on_by: [trip.from], trip }
+}
+
+test "a letter that has been sent on is drawn on its present trip, on its writer's chart" {
+  writer = each(Who.all)
+  screen =
+    screen_with(6, [sent_on(writer, 1, Trip { from: :dunlin, to: :gannet, left: 5, lands: 7 })])
+  expect panel_of(screen, writer).contains(" D ⠂⠂✉ ⠂ G")
+  expect screen.text().count("✉") == 1
+}
+
+test "there's room to tell of all seven letters being sent on together" {
+  trip = Trip { from: :kestrel, to: :marram, left: 16, lands: 17 }
+  screen = screen_with(16, List.filled_by(7, index => sent_on(:partner, 9 + index, trip))).text()
+  expect screen.contains(
+    "Kestrel sends Robin's mail of days 9, 10, 11, 12, 13, 14 and 15 on to Marram."
+  )
+}
+
+test "there's room for a day when all eight addresses send a letter on, and another lies unread" {
+  var envelopes: List<Envelope> = [
+    sent_on(:you, 9, Trip { from: :lorne, to: :isola, left: 12, lands: 13 }),
+  ]
+  for writer in Who.all {
+    for index, from in Port.all[..4] {
+      envelopes.push(sent_on(writer, index + 1, Trip { from, to: :haven, left: 15, lands: 17 }))
+    }
+  }
+
+  screen = screen_with(15, envelopes).text()
+  expect screen.count(" on to Haven.") == 8 and screen.contains("1 letter lies unread at Isola.")
+  expect screen.count("Believes:") == 2 and not screen.contains("…")
 }

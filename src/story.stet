@@ -97,6 +97,7 @@ pub fn remarks(page: Page) -> List<Text> {
   }
 
   lines.push(agreement(meeting_of(page.you), meeting_of(page.partner)))
+  lines.append(sendings_on(page))
 
   at_sea = page.envelopes.filter(envelope => envelope.trip.lands > page.day)
   if Who.all.all(who => at_sea.any(envelope => envelope.letter.writer == who)) {
@@ -128,6 +129,18 @@ fn agreement(yours: Meeting?, theirs: Meeting?) -> Text {
       "You agree on {mine.port.title}, but not on the day."
     (some(mine), some(_)) => "You agree on {words.rendezvous(mine)}."
   }
+}
+
+// Letters that are sent on together share a line.
+fn sendings_on(page: Page) -> List<Text> {
+  sent_on =
+    page.envelopes.filter(each => not each.sent_on_by.is_empty() and each.trip.left == page.day)
+  bags = sent_on.group_by(each => (each.letter.writer, each.trip.from, each.trip.to))
+  bags.map(((writer, from, to), bag) => {
+    noun = if bag.size == 1 { "letter" } else { "mail" }
+    dates = words.dates(bag.map(envelope => envelope.letter))
+    "{from.title} sends {words.whose(writer)} {noun} of {dates} on to {to.title}."
+  })
 }
 
 fn unread(waiting: [Envelope]) -> Text {
