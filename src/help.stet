@@ -8,8 +8,8 @@ import ./words { partner_name }
 pub fn show() {
   ui.panel(words.title, height: :fill, gap: 1, padding: (1, 0), () => {
     ui.text(
-      "You and {partner_name} are sweethearts on opposite shores. You both win if you're in the same port "
-        + "on the same day, by day {last_day}. Neither can see the other, or the other's tickets.",
+      "You and {partner_name} are sweethearts on opposite shores. You win by being in one port "
+        + "on one day, by day {last_day}. Neither sees the other, or the other's tickets.",
       style: Style { italic: true },
     )
     topic(
@@ -20,15 +20,23 @@ pub fn show() {
     topic(
       "Letters.",
       "In port you can mail one card a day. Press 1 to promise a meeting, 2 to ask for one, or 3 to cancel it. "
-        + "A letter takes days to reach the port on its envelope, and waits there. If {partner_name} never calls at "
-        + "that port, it's never read. {partner_name} answers a promise at its meeting, and other cards at their postmark.",
+        + "A letter takes days to land. {partner_name} answers a promise at its meeting, and other cards at their postmark.",
+    )
+    topic(
+      "Forwarding.",
+      "Whoever sails leaves an address, and that port sends their mail on until they return. It goes where the "
+        + "ship lands, unless you press p to pick a port or hold your mail. If its reader left none, a letter waits.",
     )
     topic(
       "When letters cross.",
       "{partner_name} goes by the most recently written plan, from either of you, whenever it arrived. "
         + "Yours wins a tie. But {partner_name} may have written again since the letter in your hand.",
     )
-    topic("The chart.", "@ is you, ♥ is the plan, and ? is where {partner_name} last wanted mail.")
+    topic(
+      "The chart.",
+      "@ is you, ♥ is the plan, and ? is where {partner_name} last wanted mail. "
+        + "Each ✉ is your letter on its first trip, where it would be with no fog.",
+    )
   })
 }
 

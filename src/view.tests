@@ -305,6 +305,12 @@ test "the rules fit on the smallest screen" {
   expect screen_after("?").contains("last wanted mail.") and screen_after("?\r").contains("@Alder")
 }
 
+test "the rules explain forwarding, p and ✉" {
+  rules = screen_after("?")
+  expect ["leaves an address", "press p", "✉ is your letter"].all(part => rules.contains(part))
+  expect not rules.contains("…")
+}
+
 test "q asks first while a game is under way" {
   (keys, quits) =
     each(("q", true), (" q", false), (" qy", true), (" qny", false), (winning_keys + "q", true))
