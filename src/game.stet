@@ -164,6 +164,14 @@ pub fn Game.end_day(edit self, sails_to: Port?, mail_to: Port? = none) {
     }
   }
 
+  // While the game goes on, no letter is left behind at a port that has its reader's address.
+  claim if succeeds and @ending() is none {
+    every envelope in @post.envelopes {
+      not rules.is_at_an_address(envelope, @you, @today)
+        and not rules.is_at_an_address(envelope, @partner, @today)
+    }
+  }
+
   if sails_to is some(port) {
     @you.board(port, @today, luck.fortune(@seed, :you, @today).storm, mail_to)
   }
@@ -176,10 +184,14 @@ pub fn Game.end_day(edit self, sails_to: Port?, mail_to: Port? = none) {
   wake(edit @partner, edit @post, @today, luck.fortune(@seed, :partner, @today))
 
   // This comes after the landings, which end addresses, and may end the game.
+  spec uncollected = @post.envelopes
   if @ending() is none {
-    @post.send_on(:you, @you.forwardings, @today, luck.fortune(@seed, :partner, @today).fog)
-    @post.send_on(:partner, @partner.forwardings, @today, luck.fortune(@seed, :you, @today).fog)
+    forward_mail(@you, edit @post, @today, luck.fortune(@seed, :partner, @today).fog)
+    forward_mail(@partner, edit @post, @today, luck.fortune(@seed, :you, @today).fog)
   }
+
+  prove @post.envelopes.size == uncollected.size
+  prove every index, envelope in uncollected { @has_become(envelope, @post.envelopes[index]) }
 }
 
 fn play_partner(edit me: Traveler, edit mail: Post, today: Day, fortune: luck.Fortune) {
@@ -220,4 +232,22 @@ fn wake(edit me: Traveler, edit mail: Post, today: Day, fortune: luck.Fortune) {
   me.land_if_due(today)
   if fortune.ticket is some(line) { me.draw_ticket(line) }
   if me.port() is some(port) { me.receive(mail.collect(me.who, port, today)) }
+}
+
+// `fog` is that of the other traveler, who wrote the letters.
+fn forward_mail(reader: Traveler, edit mail: Post, today: Day, fog: post.Fog) {
+  claim every letter: Letter {
+    rules.copies_in(mail.envelopes, letter) == rules.copies_in(old mail.envelopes, letter)
+  }
+
+  claim mail.envelopes.size == (old mail.envelopes).size
+  claim every index, before in old mail.envelopes {
+    if rules.is_at_an_address(before, reader, today) {
+      rules.is_sent_on(before, mail.envelopes[index], reader, today, fog)
+    } else {
+      mail.envelopes[index] == before
+    }
+  }
+
+  mail.send_on(reader.who, reader.forwardings, today, fog)
 }
