@@ -30,6 +30,8 @@ fn main() {
   wait_for(terminal, edit screen, "sweethearts on opposite shores")
   terminal.add("\r1h\r\r\r".bytes)
   wait_for(terminal, edit screen, "The plan is Haven by day 10.")
+  terminal.add("pg\r".bytes)
+  wait_for(terminal, edit screen, "Your mail will go to Gannet.")
 
   // Space waits a day, and Enter puts away any letters, or at the end starts the replay.
   terminal.add(" \r\r\r".repeat(17).bytes)
