@@ -1,7 +1,7 @@
 # Notes
 
 ## Open questions about the spec
-- **Should there be a way back to the usual address, once one is chosen?** We say no. The choice lasts until you sail, even if you plot another course, so you press `p` again and name the port where your ship will land.
+- **Should "Robin can reach …" follow Robin between letters?** We say no, though the ticket speaks of the port that Robin "is in or bound for". That would show Robin's sailings and new ticket with no letter to bring the news, against rule 6. So it's what Robin could reach when writing the latest letter that you've read, and it can be out of date. To have it follow Robin, rule 6 needs an exception.
 
 ## Rules that must always hold
 1. Nobody reads a letter before it and they are in the same port.
@@ -13,6 +13,8 @@
 7. The ending tells the truth: we win just when we're in one port on one day, and the replay shows what each of us believed on that day, with no hindsight.
 8. A letter moves on only by an address that its own reader left at that port, and always does while that address stands, on the day that it lands, unless the game has ended.
 9. During play, forwarding tells neither of us anything about the other that isn't in a letter we've read.
+10. The list of letters and the form never disagree about whether Robin can reach a port.
+11. My letters tell Robin nothing of my tickets, and what Robin's letters tell of Robin's changes no sailing, meeting or delivery.
 
 ## Other rules that a player would notice
 - Each traveler starts with three tickets, three promises, two asks and two cancels, and draws one more ticket on day 12. Cards aren't replaced.
@@ -23,9 +25,11 @@
 - Robin's own letters count as plans, and yours is the newer of two written on the same day.
 - A cancel always names the plan that stands in your own letters. It calls off only that meeting, and an older plan doesn't come back.
 - Whoever sails leaves an address at the port that they leave, for free. It's the port where that ship lands, unless you've chosen another for that sailing. Choosing the port that you're in leaves none. An address can't be changed, and lapses on the morning that its traveler lands there again, before any letter is sent on.
-- `p` starts on the port where your mail would go, or with no course or choice on the port that you're in. The choice outlasts days of waiting and a sailing that's refused. At sea, `p` is refused.
+- `p` starts on the port where your mail would go, or with no course or choice on the port that you're in. The choice outlasts days of waiting, a new course and a sailing that's refused, and no key goes back to the usual address. At sea, `p` is refused.
 - A letter that's sent on takes as long as one that its writer mailed between those ports that day, in the writer's fog. Nothing is sent on on the morning that the game ends.
 - A letter that you open names up to three ports that sent it on, and counts any more. The list of letters gives your standing addresses, oldest first. During play, ✉ shows only a letter's first trip, as it would go with no fog.
+- Each of Robin's letters tells where Robin can go: its postmark, and every port that the tickets in hand reach from there, however long the trip. That's as Robin writes, before any sailing that day. You go by the most recently written one that you've read, whatever order they came in.
+- The list of letters names all of those ports, alphabetically, under your addresses. The form of a promise or an ask says whether the meeting's port is one of them, which is only advice. A cancel's form says nothing of it. Until you've read a letter, the list and the form say that you don't know yet.
 - The replay gives each address on the day that it's left, each letter that's sent on, and the date of each one read. Its charts shrink on a day with too much to tell.
 - A plotted course outlasts the list of letters, the rules, a discarded letter and the choice of an address. Collecting or mailing a letter clears it, but a promise that you can keep plots its port.
 - Travelers meet, and collect letters, in the morning. Passing at sea doesn't count, and any port or day will do, whatever was planned. The game is lost if they're apart on the morning of day 17.
