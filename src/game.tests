@@ -1,4 +1,6 @@
+import codec
 import random
+import sha256
 
 // Puts your traveler into another game, whose secrets they can't know.
 pub fn with_you(game: Game, you: Traveler) -> Game { Game { ..game, you } }
@@ -124,23 +126,48 @@ test "each letter is in the post, or was read at its port after its trip" (
   _ = compare_with_model(seed, moves)
 }
 
+// You write and sail whenever you can.
+fn busy_moves(seed: u32) -> List<Move> {
+  var rng = random.new(seed)
+  to = Game.new(seed).you.sweethearts_home
+  List.filled_by(last_day, _ => {
+    meeting = letters.Meeting { port: Port.all[rng.below(Port.all.size)], day: last_day }
+    draft = Draft { card: letters.Card.all[rng.below(3)], meeting, to }
+
+    // Half of the addresses are the usual ones.
+    Move { draft, lane: u8(rng.below(256)), mail_to: Port.all.get(rng.below(2 * Port.all.size)) }
+  })
+}
+
 test "that holds in busy games too, where you write and sail whenever you can" {
   var read_elsewhere = 0
   for seed in 0..100 {
-    var rng = random.new(seed)
-    to = Game.new(u32(seed)).you.sweethearts_home
-    moves = List.filled_by(last_day, _ => {
-      meeting = letters.Meeting { port: Port.all[rng.below(Port.all.size)], day: last_day }
-      draft = Draft { card: letters.Card.all[rng.below(3)], meeting, to }
-
-      // Half of the addresses are the usual ones.
-      Move { draft, lane: u8(rng.below(256)), mail_to: Port.all.get(rng.below(2 * Port.all.size)) }
-    })
-
-    read_elsewhere += compare_with_model(u32(seed), moves)
+    read_elsewhere += compare_with_model(u32(seed), busy_moves(u32(seed)))
   }
 
   expect read_elsewhere > 100
+}
+
+// Gives where a traveler is, what they've mailed, and what they've read.
+fn log_entry(me: Traveler) -> Text {
+  mailed = me.sent.map(letter => (letter.written, letter.card, letter.meeting, letter.to))
+  collected = me.received.map(delivery => (delivery.letter.written, delivery.sent_on_by))
+  "{me.place} {mailed} {collected}\n"
+}
+
+// Record the digest again only for a change that's meant to alter how games go.
+test "the same deals and moves give the sailings, meetings and deliveries on record" {
+  var log = ""
+  for seed in 0..200 {
+    for moves in [List<Move>(), busy_moves(u32(seed))] {
+      for page in play(Game.new(u32(seed)), moves) {
+        log.add(log_entry(page.you) + log_entry(page.partner))
+      }
+    }
+  }
+
+  expect codec.hex(sha256.sha256(log))
+    == "72342f787dc915c3d57ea68de219daf8a0e204f32b0a650f3122f36add2b37d5"
 }
 
 test "fog delays both travelers' letters, by up to two days" {
