@@ -6,6 +6,8 @@ test "each port has its own first letter" {
   expect Set.of(Port.all.map(port => port.title[0])).size == Port.all.size
 }
 
+test "the ports are in alphabetical order" { expect Port.all.map(port => port.title).is_sorted() }
+
 test "a lane is the quickest way between its ends, in both directions" {
   for lane in lanes {
     expect distance(lane.from, lane.to) == lane.days and distance(lane.to, lane.from) == lane.days

@@ -21,7 +21,16 @@ pub table Card | title: Str {
 pub data Meeting { port: Port, day: Day }
 
 // `from` is the postmark, and `to` is the port that it's mailed to. Being sent on changes neither.
-pub data Letter { writer: Who, written: Day, card: Card, meeting: Meeting, from: Port, to: Port }
+pub data Letter {
+  writer: Who,
+  written: Day,
+  card: Card,
+  meeting: Meeting,
+  from: Port,
+  to: Port,
+  // The ports that the writer could get to when writing. Only your partner's letters say.
+  reach: List<Port>? = none,
+}
 
 // A later letter has a larger number, and yours counts as the later of two from the same day.
 pub fn Letter.recency(self) -> Int {

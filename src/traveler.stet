@@ -91,6 +91,10 @@ pub fn Traveler.latest_news(self) -> Letter? {
   @news().max_by(letter => letter.recency())
 }
 
+// Returns where the sweetheart can go, as far as their letters have said. They may have sailed or
+// drawn a ticket since, which a traveler has no way to know.
+pub fn Traveler.sweethearts_reach(self) -> List<Port>? { @latest_news()?.reach }
+
 pub fn Traveler.belief(self) -> Belief {
   claim result.plan == @plan()
 
@@ -109,6 +113,9 @@ pub fn Traveler.route_to(self, port: Port) -> Route? {
 
   chart.quickest_route(start, port, @tickets)
 }
+
+// Returns the port that the traveler is in or bound for, and all that the tickets reach from there.
+fn Traveler.reach(self) -> List<Port> { Port.all.filter(port => @route_to(port) is not none) }
 
 // Returns the first day that the tickets in hand could reach a port, if no more storms come.
 pub fn Traveler.arrival(self, port: Port, today: Day) -> Int? {
@@ -177,7 +184,8 @@ pub fn Traveler.write(edit self, draft: Draft, today: Day) -> Letter {
   _ = @cards.remove(@cards.find(draft.card) else panic("a card that isn't held was allowed"))
 
   Draft { card, meeting, to } = draft
-  letter = Letter { writer: @who, written: today, card, meeting, from, to }
+  reach = if @who is :partner { some(@reach()) } else { none }
+  letter = Letter { writer: @who, written: today, card, meeting, from, to, reach }
   @sent.push(letter)
   letter
 }

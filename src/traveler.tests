@@ -65,3 +65,27 @@ test "a late letter with old news doesn't change what a traveler believes" {
   you.receive(direct([letter_by(:partner, 1, :promise, :fulmar, 9)]))
   expect you.belief() == Belief { plan: :standing(newer), address: :haven }
 }
+
+fn reach_told(who: Who, home: Port, tickets: [Line], today: Day) -> List<Port>? {
+  var me = Traveler.new(who, home, :lorne, tickets)
+  me.write(draft_for(:ask, letters.last_day), today).reach
+}
+
+test "your partner's letter tells where the tickets reach, however long the trip" {
+  today = each(1, letters.last_day - 1)
+  expect reach_told(:partner, :haven, [:jade, :jade], today) == [:alder, :dunlin, :haven]
+  expect reach_told(:partner, :haven, [], today) == [:haven]
+}
+
+test "your letter tells nothing of your tickets" {
+  expect reach_told(:you, :haven, [:jade, :jade], 1) is none
+}
+
+test "a late letter with old news doesn't change where you think your partner can go" {
+  var you = at_alder()
+  expect you.sweethearts_reach() is none
+  older = Letter { ..letter_by(:partner, 1, :promise, :haven, 9), reach: [:gannet, :haven] }
+  newer = Letter { ..letter_by(:partner, 3, :cancel, :haven, 9), reach: [:gannet] }
+  you.receive(direct(each([older, newer], [newer, older])))
+  expect you.sweethearts_reach() == [:gannet]
+}
