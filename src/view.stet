@@ -197,9 +197,10 @@ fn addressing(edit app: App, choice: Port) {
 fn postbag(edit app: App) {
   (you, today) = (app.game.you, app.game.today)
   board.heading(today)
-  ui.panel("Letters, with the most recently written first", height: :fill, padding: (1, 1), () => {
+  ui.panel("Letters, with the most recently written first", height: :fill, padding: (1, 0), () => {
     mail.show_plan(you, today)
     ui.text(words.addresses(you))
+    ui.text(words.partners_reach(you))
     ui.label("")
     mail.show_list(you, you.letters().size)
   })

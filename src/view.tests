@@ -107,7 +107,7 @@ test "the list of letters gives your addresses" {
   expect screen_after("h\r \rr").contains("Your addresses: Alder to Dunlin, Dunlin to Haven.")
 }
 
-test "the list has room for every letter, and an address for every ticket" {
+test "the list has room for every letter, an address for every ticket, and every port" {
   var you = Traveler.new(:you, :marram, :alder, [:amber, :jade, :jade, :coral])
   for index, card in [Card.ask, :cancel, :ask, :cancel, :promise, :promise, :promise] {
     meeting = letters.Meeting { port: :kestrel, day: 17 }
@@ -115,7 +115,8 @@ test "the list has room for every letter, and an address for every ticket" {
   }
 
   for day in 1..=7 {
-    you.receive(direct([letter_by(:partner, day, :promise, :haven, 17)]))
+    letter = letter_by(:partner, day, :promise, :haven, 17)
+    you.receive(direct([letters.Letter { ..letter, reach: Port.all }]))
   }
 
   for index, port in [Port.kestrel, :jasper, :gannet, :fulmar] {
@@ -126,6 +127,8 @@ test "the list has room for every letter, and an address for every ticket" {
   var app = with_game(App.new(deal), with_you(Game.new(deal), you))
   screen = type_keys(edit app, "r")
   expect screen.count(" → ") == 14 and screen.contains("Fulmar.") and not screen.contains("…")
+  expect screen.contains("can reach Alder, Brine, Corra, Dunlin, Elver, Fulmar, Gannet, Haven,")
+  expect screen.contains("Isola, Jasper, Kestrel, Lorne and Marram.")
 }
 
 test "the chart's marks follow your letters" {

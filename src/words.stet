@@ -54,6 +54,13 @@ pub fn address(forwarding: Forwarding) -> Text {
   "{forwarding.from.title} to {forwarding.to.title}"
 }
 
+const reach_is_unknown = "You don't know yet where {partner_name} can go."
+
+pub fn partners_reach(you: Traveler) -> Text {
+  ports = you.sweethearts_reach() else return reach_is_unknown
+  "{partner_name} can reach {series(ports.map(port => "{port.title}"))}."
+}
+
 pub fn name(who: Who) -> Str {
   if who is :you { "You" } else { partner_name }
 }
