@@ -85,7 +85,11 @@ pub fn show(form: Form, you: Traveler, today: Day) {
 
   here = you.port() else panic("a traveler at sea has a form")
   ui.label(words.card_effect(card))
-  if card is not :cancel { ui.label(words.course(you, meeting.port, today)) }
+  if card is not :cancel {
+    ui.label(words.course(you, meeting.port, today))
+    ui.label(words.whether_partner_reaches(you, meeting.port))
+  }
+
   ui.label(
     "It lands at {to.title} on day {today + post.mail_days(here, to)}, or later in fog, and waits or is sent on."
   )

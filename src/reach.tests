@@ -1,5 +1,8 @@
 // Whole games in which Robin's letters tell you where Robin can go, played by their keys.
 import ./app { App }
+import ./chart { Line, Port }
+import ./game
+import ./partner
 import ./typing { played, screen_of }
 
 const unknown = "You don't know yet where Robin can go."
@@ -18,7 +21,7 @@ fn list_of(app: App) -> Text {
 
 test "until a letter comes, you don't know where Robin can go" {
   app = played(2, [], each(1, 3))
-  expect list_of(app).contains(unknown)
+  expect list_of(app).contains(unknown) and screen_of(app, each("1", "2")).contains(unknown)
 }
 
 const first_reach =
@@ -28,6 +31,34 @@ test "after the first letter, the list names every port, under your addresses" {
   app = played(2, [], 4)
   expect screen_of(app).contains("could you be at Gannet")
   expect list_of(app).contains("You have no forwarding addresses. {first_reach}")
+}
+
+test "the form follows the meeting's port, and leads to a better offer" {
+  app = played(2, [], 4)
+  expect after_reading(app, "1d").contains("Robin can't reach Dunlin.")
+  expect after_reading(app, "1d{right}{right}").contains("Robin can reach Fulmar.")
+  for keys in ["", "\r", "\r{right}", "\r\rm", "\r\rd"] {
+    screen = after_reading(app, "1dh{keys}")
+    expect screen.contains("Robin can reach Haven.") and screen.contains("waits or is sent on.")
+  }
+
+  ended = played(2, [(4, "1dh\r{right}\rm\r\r"), (6, "h\r")], 17)
+  expect screen_of(ended).contains("at Haven! You meet on day 14.")
+}
+
+test "a cancel's form says nothing of where Robin can go" {
+  app = each(played(2, [], 4), played(2, [(1, "1h\r\r\r ")], 2))
+  screen = after_reading(app, "3")
+  expect screen.contains("Don't go to")
+  expect not screen.contains("reach") and not screen.contains(unknown)
+}
+
+test "it's only advice, so you can ask for a port that Robin can't reach" {
+  app = played(2, [], 4)
+  discarded = "3\x1b"
+  expect after_reading(app, "{discarded}2d").contains("Robin can't reach Dunlin.")
+  mailed = after_reading(app, "{discarded}2d\r\r\r")
+  expect mailed.contains("The plan is Dunlin") and mailed.contains("Ask ×1")
 }
 
 fn with_fewer_tickets(day: Int) -> App {
@@ -62,4 +93,58 @@ test "Robin's sailings don't show in the list, with no letter to bring the news"
   robin = story[10].partner
   expect robin.sent.size == 1 and robin.route_to(:marram) is none
   expect list_of(played(2, [], 12)).contains(first_reach)
+}
+
+// A slow model, which tries every way of spending the tickets.
+fn model_reach(from: Port, tickets: [Line]) -> Set<Port> {
+  var ports = Set.of([from])
+  for index, ticket in tickets {
+    for lane in chart.lanes_from(from).filter(each => each.line == ticket) {
+      ports.add_all(model_reach(lane.to, tickets[..index] + tickets[index + 1..]))
+    }
+  }
+
+  ports
+}
+
+// A page is written in the evening, so this takes back any ticket that was spent that day.
+fn reach_that_morning(page: game.Page) -> Set<Port> {
+  match page.partner.place {
+    :ashore(port) => model_reach(port, page.partner.tickets)
+    :at_sea(voyage) => model_reach(voyage.lane.from, page.partner.tickets + [voyage.lane.line])
+  }
+}
+
+test "in whole games, the list and the form both give Robin's reach as of the latest letter" {
+  set_time_limit(120s)
+  var forms_compared = 0
+  for seed in 0..15 {
+    var app = App.new(u32(seed)), mornings = List<App>()
+    while app.game.ending() is none {
+      mornings.push(app)
+      if partner.next_letter(app.game.you, app.game.today) is some(draft) { app.mail(draft) }
+      app.end_day(partner.next_port(app.game.you, app.game.today), none)
+    }
+
+    story = app.game.story() else panic("the game hasn't ended")
+    for morning in mornings {
+      (you, list) = (morning.game.you, list_of(morning))
+      expect list.contains(unknown) == you.received.is_empty()
+      written = you.news().map(letter => letter.written).max() else continue
+      expected = reach_that_morning(story[written - 1])
+
+      named = (list.cut_text("Robin can reach ").1 else panic("{list}")).cut('.').0
+      expect named.replace(" and", ",")
+        == expected.keys().map(port => port.title).sorted().join(", ")
+      if you.card_refusal(:promise, morning.game.today) is not none { continue }
+      for port in Port.all {
+        verb = if expected.has(port) { "can" } else { "can't" }
+        form = after_reading(morning, "1{port.title[..1]}")
+        expect form.contains("Robin {verb} reach {port.title}.")
+        forms_compared += 1
+      }
+    }
+  }
+
+  expect forms_compared > 500
 }

@@ -161,7 +161,10 @@ fn writing(edit app: App, take start: Form) {
   (you, today) = (app.game.you, app.game.today)
   var letter = start
   board.show(you, today, letter.selected_port())
-  desk(() => form.show(letter, you, today))
+
+  // Saying whether your partner can reach the meeting takes a row from the chart.
+  rows = if letter.draft.card is :cancel { desk_rows } else { desk_rows + 1 }
+  desk(rows, () => form.show(letter, you, today))
 
   is_last = letter.blank is :address
   if ui.is_pressed(:enter, help: if is_last { "mail it" } else { "next" }) {

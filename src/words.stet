@@ -61,6 +61,11 @@ pub fn partners_reach(you: Traveler) -> Text {
   "{partner_name} can reach {series(ports.map(port => "{port.title}"))}."
 }
 
+pub fn whether_partner_reaches(you: Traveler, port: Port) -> Text {
+  ports = you.sweethearts_reach() else return reach_is_unknown
+  "{partner_name} {if ports.has(port) { "can" } else { "can't" }} reach {port.title}."
+}
+
 pub fn name(who: Who) -> Str {
   if who is :you { "You" } else { partner_name }
 }
