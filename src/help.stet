@@ -30,7 +30,8 @@ pub fn show() {
     topic(
       "When letters cross.",
       "{partner_name} goes by the most recently written plan, from either of you, whenever it arrived. "
-        + "Yours wins a tie. But {partner_name} may have written again since the letter in your hand.",
+        + "Yours wins a tie. {partner_name}'s letters say where {partner_name} can go (press r), "
+        + "but {partner_name} may have sailed or written since.",
     )
     topic(
       "The chart.",

@@ -314,6 +314,11 @@ test "the rules explain forwarding, p and ✉" {
   expect not rules.contains("…")
 }
 
+test "the rules mention where Robin can go, and that the news can be old" {
+  expect screen_after("?")
+    .contains("where Robin can go (press r), but Robin may have sailed or written since.")
+}
+
 test "q asks first while a game is under way" {
   (keys, quits) =
     each(("q", true), (" q", false), (" qy", true), (" qny", false), (winning_keys + "q", true))

@@ -28,7 +28,9 @@ fn main() {
   terminal = Exec.stream(child, :input) else panic("it has no terminal")
   var screen = tui.Pane.new(80, 24, 0)
   wait_for(terminal, edit screen, "sweethearts on opposite shores")
-  terminal.add("\r1h\r\r\r".bytes)
+  terminal.add("\r1h".bytes)
+  wait_for(terminal, edit screen, "You don't know yet where Robin can go.")
+  terminal.add("\r\r\r".bytes)
   wait_for(terminal, edit screen, "The plan is Haven by day 10.")
   terminal.add("pg\r".bytes)
   wait_for(terminal, edit screen, "Your mail will go to Gannet.")
