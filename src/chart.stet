@@ -104,6 +104,13 @@ pub spec fn is_trip(legs: [Lane], from: Port, to: Port, tickets: [Line]) -> Bool
     and is_trip(legs[1..], first.to, to, tickets[..spent] + tickets[spent + 1..])
 }
 
+// Whether these are just the ports that the tickets buy a trip to, of any length or none.
+pub spec fn is_reach(ports: [Port], from: Port, tickets: [Line]) -> Bool {
+  every port: Port {
+    ports.has(port) == any legs: List<Lane> { is_trip(legs, from, port, tickets) }
+  }
+}
+
 // Returns the quickest route that these tickets pay for. It has no legs if `from` is `to`.
 pub fn quickest_route(from: Port, to: Port, tickets: [Line]) -> Route? {
   claim if result is some(route) { is_trip(route.legs, from, to, tickets) }

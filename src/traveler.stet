@@ -43,6 +43,9 @@ pub type Traveler {
   claim every letter in @sent { letter.writer == @who }
   claim letters.is_one_a_day(@sent)
 
+  // Each of your partner's letters tells where its writer can go, and none of yours does.
+  claim every letter in @sent { (letter.reach is none) == (@who is :you) }
+
   // Each card of the writing case is still in the hand, or was spent on one letter.
   claim every card: Card {
     @cards.count_of(card) + @sent.count(letter => letter.card == card)
@@ -115,7 +118,11 @@ pub fn Traveler.route_to(self, port: Port) -> Route? {
 }
 
 // Returns the port that the traveler is in or bound for, and all that the tickets reach from there.
-fn Traveler.reach(self) -> List<Port> { Port.all.filter(port => @route_to(port) is not none) }
+fn Traveler.reach(self) -> List<Port> {
+  claim if @place is :ashore(here) { chart.is_reach(result, here, @tickets) }
+
+  Port.all.filter(port => @route_to(port) is not none)
+}
 
 // Returns the first day that the tickets in hand could reach a port, if no more storms come.
 pub fn Traveler.arrival(self, port: Port, today: Day) -> Int? {
@@ -174,6 +181,8 @@ pub fn Traveler.write(edit self, draft: Draft, today: Day) -> Letter {
       and @sent == old @sent + [result]
   }
 
+  claim if succeeds and result.reach is some(ports) { chart.is_reach(ports, result.from, @tickets) }
+
   claim @who == old @who and @sweethearts_home == old @sweethearts_home
   claim @place == old @place and @tickets == old @tickets and @received == old @received
   claim succeeds == (old self).may_write(draft, today)
@@ -181,10 +190,10 @@ pub fn Traveler.write(edit self, draft: Draft, today: Day) -> Letter {
   if @card_refusal(draft.card, today) is some(refusal) { fail refusal }
   if draft.card is not :cancel and draft.meeting.day <= today { fail Refusal.too_soon }
   from = @port() else panic("a traveler at sea was allowed to write")
+  reach = if @who is :partner { some(@reach()) } else { none }
   _ = @cards.remove(@cards.find(draft.card) else panic("a card that isn't held was allowed"))
 
   Draft { card, meeting, to } = draft
-  reach = if @who is :partner { some(@reach()) } else { none }
   letter = Letter { writer: @who, written: today, card, meeting, from, to, reach }
   @sent.push(letter)
   letter
