@@ -1,7 +1,7 @@
 # Notes
 
 ## Open questions about the spec
-- **Should "Robin can reach …" follow Robin between letters?** We say no, though the ticket speaks of the port that Robin "is in or bound for". That would show Robin's sailings and new ticket with no letter to bring the news, against rule 6. So it's what Robin could reach when writing the latest letter that you've read, and it can be out of date. To have it follow Robin, rule 6 needs an exception.
+- **Should "Robin can reach …" follow Robin between letters?** We say no, though the ticket speaks of the port that Robin "is in or bound for". That would show Robin's sailings and new ticket with no letter to bring the news, against rule 6. So it's what Robin could reach when writing the latest letter that you've read, and it can be out of date. Over 1,000 deals in which you just wait, it's still exact on the day that you first hear from Robin in 797. If a letter also allowed for the ship that Robin boards just after mailing it, that would be 863. To have it follow Robin, rule 6 needs an exception.
 
 ## Rules that must always hold
 1. Nobody reads a letter before it and they are in the same port.

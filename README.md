@@ -1,6 +1,6 @@
 # Letters That Cross at Sea
 
-A cooperative card game for the terminal. You and Robin, whom the computer plays, are sweethearts on opposite shores, each with a private hand of sailing tickets. You have 17 days to be in the same port, and can only arrange it by mail. Letters take days, follow the addresses that each of you leaves on sailing, and may be out of date when they're read. The ending replays both journeys side by side, with what each of you believed.
+A cooperative card game for the terminal. You and Robin, whom the computer plays, are sweethearts on opposite shores, each with a private hand of sailing tickets. You have 17 days to be in the same port, and can only arrange it by mail. Letters take days, follow the addresses that each of you leaves on sailing, and may be out of date when they're read. Each of Robin's also tells which ports Robin could reach when writing it. The ending replays both journeys side by side, with what each of you believed.
 
     stet build
     tmp/main             # a random deal
@@ -13,9 +13,9 @@ It needs a UTF-8 terminal of at least 80 columns by 24 rows. The first screen ha
 | a to m | Plots a course to the port with that first letter |
 | Enter | Sails the next leg of the course |
 | Space | Waits a day, or sails on |
-| 1, 2, 3 | Writes a promise, an ask or a cancel. Fill each blank with a port's letter or ← →, and press Enter |
+| 1, 2, 3 | Writes a promise, an ask or a cancel. Fill each blank with a port's letter or ← →, and press Enter. A promise's or an ask's form says whether Robin can reach its port, going by Robin's latest letter |
 | p | Chooses where your mail goes when you next sail, by a port's letter or ← → and Enter. The port that you're in holds it there |
-| r, ?, q | Lists your letters and addresses, shows the rules, quits |
+| r, ?, q | Lists your letters, your addresses and where Robin can go; shows the rules; quits |
 | ← →, Space | Steps through the replay, or plays and pauses it |
 | n, s | After the ending, starts a new deal or the same one |
 
@@ -32,6 +32,7 @@ These hold for every deal and every way of playing it. The proofs are about call
 - **The newest plan wins.** A traveler goes by the most recently written promise or ask that they know of, unless a later letter cancels it. Their own letters count too, so a later plan of Robin's overrules one of yours that's still in the post. Given the same letters sent and received, neither the order that they came in nor the ports that sent them on can change what Robin believes or which ship Robin takes. That the order can't change Robin's next letter is only tested.
 - **Robin acts on that plan.** After writing any letter for the day, Robin sails only by the first leg of the route to it, and does so at once if the tickets reach it, whoever wrote it. The exception is Robin's own ask, where Robin waits for an answer while there's time to spare. The game carries out just what Robin chose, and those choices are always legal.
 - **Robin writes in good faith.** Robin never writes a different plan while able to keep the newest, never proposes a meeting that the tickets couldn't make in clear weather, and cancels only the plan that stands. If a meeting is still ahead and Robin is free to play the card, an ask that can be kept gets a promise, and a meeting that can't be kept gets a cancel or another letter. If Robin is late for a meeting, can still reach its port by day 17 and is free to promise, Robin promises that same port, even after the meeting's day. That Robin proposes a meeting when there's none, its port, the day that Robin names, and where the letter is sent, are only tested.
+- **Robin's letters tell where Robin can go.** Each names just the ports that Robin's tickets reached from its postmark as it was written, however long the trip, and that port too. Your traveler goes by the most recently written one that you've read, and knows nothing until there's one. No letter of yours carries such a list. Robin may have sailed or drawn a ticket since, so it needn't still be true.
 - **A route is the quickest that the tickets buy,** and one is found whenever there is one.
 - **Every move is paid for.** Boarding spends one ticket for a lane on the chart, and writing spends one card of its kind. A legal move is never refused, and a refused one changes nothing. Overnight, a ship lands if it's due, which ends its traveler's address at that port, each traveler draws one ticket on day 12, and nothing else changes but the letters.
 - **The ending is true.** The game is won just when you're both ashore in one port, and is otherwise lost on day 17. The story has a page for each day, which holds both travelers as they were, and is never rewritten. The replay's diary for a day doesn't depend on any later page. Drawing all of this on the screen is only tested.
@@ -39,6 +40,8 @@ These hold for every deal and every way of playing it. The proofs are about call
 ## What's only tested
 - **The screen gives nothing away.** Whole games are played by their keys, beside a twin that has your traveler but another deal's Robin, post and weather. Every screen has to match. The compiler also keeps Robin's traveler and the post private to the game, and lets only the game work out the deal and the weather.
 - **The replay has no hindsight.** Over 20 games, each day's screen stays the same when the later days are swapped for another game's. Its words and marks are also compared with what each traveler knew that day.
+- **The list of letters and the form agree on where Robin can go.** On each morning of 15 games, the list, and a promise's form for every port if you're free to write one, are compared with a slow model.
+- **Telling you changes no game.** The sailings, letters and deliveries of 400 games match a record made before Robin's letters said where Robin can go.
 - That each key makes the move that it names, when a course is kept, that letters collected during play are each opened, what the screens say of addresses and of letters sent on, that a cancel of yours names the plan that stands, and that every screen fits.
 - The opening hands, the odds of storms and fog, and that your storms are no clue to Robin's weather.
 - The balance. Over 200 deals, a computer player in your seat wins under 5% by staying home, 20 to 50% by following Robin's letters in silence, and over 70% by writing too.

@@ -209,7 +209,6 @@ test "when fog holds up your first letter, your partner keeps to the second" {
   expect game.partner.plan() == :standing(game.you.sent[1])
 }
 
-// This is the first open question in NOTES.md.
 test "when fog holds up your second letter, a plan that your partner makes meanwhile overrules it" {
   var game = Game.new(36)
   for (card, port) in [(letters.Card.ask, Port.fulmar), (letters.Card.promise, Port.haven)] {
