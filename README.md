@@ -22,20 +22,22 @@ It needs a UTF-8 terminal of at least 80 columns by 24 rows. The first screen ha
 For a first win, try deal 2. Press Enter to leave the rules, then `1`, `h` and Enter three times to promise Haven. Sail both legs with Enter, passing the days with Space, and wait there. Robin's first letter catches up with you on day 8, and Enter puts it away.
 
 ## What's proved
-These hold for every deal and every way of playing it. The proofs are about calls that return, so they don't rule out a panic.
+These hold for every deal and every way of playing it. They're about the game itself: that your keys make the right moves, and that the screen shows the game truly, are only tested. The proofs don't rule out a crash.
 
 - **Nobody reads a letter early.** A traveler gets a letter only when it has landed and they're ashore at the port where it lies now, and gets it on the first such morning.
 - **No letter is lost, altered, forged or delivered twice,** however often it's sent on. Each one that's written is either in the post or in its reader's hands, and there are no others. Each of its trips takes a third of the distance, rounded up and at least a day, plus its writer's fog on the day that it leaves. The distances and the odds of fog are only tested.
 - **Mail follows only its reader's addresses, and always does.** A letter that has landed where its reader has an address leaves for that address the same morning, unless the game has ended, and records the port that sent it on. No other letter changes course.
-- **Sailing leaves one address.** It's where the ship lands, or the port that you chose, and there's none if you chose the port that you left. It stands unchanged until its traveler lands there again. Your choice is kept until you sail, and no longer. That `p` hands your choice to the game is only tested.
-- **Robin doesn't peek.** In any two games where Robin has the same hand, place, letters, addresses and luck, Robin does the same that day, whatever you hold, wherever you go and whatever addresses you leave. Robin wakes up the same too, unless handed different letters. Here a letter includes the list of Robin's own ports that sent it on.
-- **The newest plan wins.** A traveler goes by the most recently written promise or ask that they know of, unless a later letter cancels it. Their own letters count too, so a later plan of Robin's overrules one of yours that's still in the post. Given the same letters sent and received, neither the order that they came in nor the ports that sent them on can change what Robin believes or which ship Robin takes. That the order can't change Robin's next letter is only tested.
+- **Sailing leaves one address.** It's where the ship lands, or the port that you chose, and there's none if you chose the port that you left. It stands unchanged until its traveler lands there again. Your choice lasts through days of waiting, and ends when you sail. That the port you pick with `p` is the one used, whatever you do before sailing, is only tested.
+- **Robin doesn't peek.** Robin knows your home port, and the rest only from letters. Given the same day, hand, place, letters, addresses and luck, Robin does the same, whatever you hold, wherever you go and whatever addresses you leave. Overnight, nothing of yours reaches Robin but the letters collected, each marked with the ports that sent it on.
+- **The newest plan wins.** A traveler goes by the most recently written promise or ask that they know of, unless a later letter cancels that port and day. Their own letters count too, so a later plan of Robin's overrules a plan or a cancel of yours that's still in the post.
+- **The order of arrival doesn't matter.** Neither the order that letters came in nor the ports that sent them on can change what Robin believes, or which ship Robin takes for that plan. That the order can't change what Robin writes next, and so where that letter takes Robin, is only tested.
 - **Robin acts on that plan.** After writing any letter for the day, Robin sails only by the first leg of the route to it, and does so at once if the tickets reach it, whoever wrote it. The exception is Robin's own ask, where Robin waits for an answer while there's time to spare. The game carries out just what Robin chose, and those choices are always legal.
-- **Robin writes in good faith.** Robin never writes a different plan while able to keep the newest, never proposes a meeting that the tickets couldn't make in clear weather, and cancels only the plan that stands. If a meeting is still ahead and Robin is free to play the card, an ask that can be kept gets a promise, and a meeting that can't be kept gets a cancel or another letter. If Robin is late for a meeting, can still reach its port by day 17 and is free to promise, Robin promises that same port, even after the meeting's day. That Robin proposes a meeting when there's none, its port, the day that Robin names, and where the letter is sent, are only tested.
+- **Robin writes in good faith.** Robin never writes a different plan while able to keep the newest, never proposes a meeting that the tickets couldn't make in clear weather, and cancels only the plan that stands.
+- **Robin answers the newest plan,** when in port with the card for it. If its day is still ahead, your ask gets a promise if Robin can keep it, and a plan that Robin can't keep gets a cancel or another letter. If Robin is running late but can reach the port by day 17, Robin promises that same port, even after the meeting's day. That ends once Robin gets there, so a Robin who lands late may not wait. That Robin proposes a meeting when there's none, its port, the day that Robin names, and where the letter is sent, are only tested.
 - **Robin's letters tell where Robin can go.** Each names just the ports that Robin's tickets reached from its postmark as it was written, however long the trip, and that port too. Your traveler goes by the most recently written one that you've read, and knows nothing until there's one. No letter of yours carries such a list. Robin may have sailed or drawn a ticket since, so it needn't still be true.
-- **A route is the quickest that the tickets buy,** and one is found whenever there is one.
+- **A route is the quickest that the tickets buy** in clear weather, and one is found whenever there is one. While you're at sea, where it starts and the day that it gets you there are only tested.
 - **Every move is paid for.** Boarding spends one ticket for a lane on the chart, and writing spends one card of its kind. A legal move is never refused, and a refused one changes nothing. Overnight, a ship lands if it's due, which ends its traveler's address at that port, each traveler draws one ticket on day 12, and nothing else changes but the letters.
-- **The ending is true.** The game is won just when you're both ashore in one port, and is otherwise lost on day 17. The story has a page for each day, which holds both travelers as they were, and is never rewritten. The replay's diary for a day doesn't depend on any later page. Drawing all of this on the screen is only tested.
+- **The ending is true.** The game is won just when you're both ashore in one port, and is otherwise lost on day 17. Each day is recorded with both travelers as they were, and is never rewritten. What the replay says that each did and believed on a day doesn't depend on any later day.
 
 ## What's only tested
 - **The screen gives nothing away.** Whole games are played by their keys, beside a twin that has your traveler but another deal's Robin, post and weather. Every screen has to match. The compiler also keeps Robin's traveler and the post private to the game, and lets only the game work out the deal and the weather.
