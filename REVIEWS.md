@@ -28,3 +28,25 @@ These follow README.md or NOTES.md, or are left open by them, but each can cost 
 - The built program in a terminal: README.md's first win, the list and the form after a first letter, backing out of quitting with a letter half written, shrinking and growing the window during the replay, starting the same deal again, stray keys, the largest deal number, bad ones, and no terminal.
 - 10,000 games through a caller that isn't committed. That's deals 0 to 1,999 in five styles: waiting, playing as Robin does, trusting "Robin can reach", random letters, and random letters, sailings and addresses. None panicked. Each of Robin's letters had the list of ports and the address that a separate model gave.
 - In 3,000 of those, each day's chart, opened letters, list of letters, one form, the choice of address and the replay, at 80 by 24. No line was cut short, and nothing was missing from a letter, the list or the replay.
+
+## 2027-01-07, a second look, at 615d320
+No new bug. This looked where the review above didn't: Robin's later proposals, the last morning, whether a deal can be won, other window sizes, and the terminal. The bug and the three questions above are still open.
+
+As above, wait on any day with no move given, and leave the form's other blanks as they start.
+
+### For the owner to decide
+1. **Should Robin propose a meeting that no tickets could get you to in time?** Robin allows for the post and your trip, but names day 17 if that comes to more.
+   - Deal 6, only waiting. On day 11, Robin asks for Fulmar by day 17, and mails it to Marram. It can't land before day 13, and Fulmar is five days from Marram with every ticket. Gannet, where Robin is, is four, but it has fallen through. Robin leaves it for Fulmar on day 15.
+   - Going by the port that Robin mails it to, there's such a proposal in 803 of 1,000 games if you only wait, and in 232 of 2,500 if you answer letters and sail for the plan. In 58 of those 232, Robin could have named a port that was near enough.
+2. **Has a port "fallen through" when you promised it and didn't come?** NOTES.md says that Robin's later proposals avoid such ports. Robin does so after your ask, but not after your promise. Waiting on can win the game when a storm has held you up, so it may be NOTES.md that should change.
+   - Deal 0. On day 1, promise Gannet by day 10, and stay home. Robin waits there, and on day 11 proposes Gannet again, though Fulmar is in reach. Ask for the same meeting instead, and on day 11 Robin proposes Fulmar.
+3. **Should the replay count a letter that you were never shown as read?** A letter collected on the last morning isn't opened, and `r` does nothing after the ending. The replay still has you read it and believe it. That follows NOTES.md on mornings, but sits badly with rule 7.
+   - Deal 1, only waiting. The last plan that you see is Gannet by day 13. Day 17 of the replay says that you read an ask for Jasper, and under "You never meet." it says "You agree on Jasper by day 17."
+   - A game is lost with such a letter in 361 of 2,000 if you only wait, and in 106 of 2,500 if you answer and sail.
+4. **Should a deal that can't be won be dealt?** NOTES.md allows it, but the game never says so, and offers the same deal again. At least 3 of deals 0 to 1,999 are lost whatever you do: 101, 635 and 1624.
+   - Deal 101. Robin has spent two tickets before any letter of yours could land, and from then on can reach only Dunlin and Brine. Your tickets reach neither. That counts both tickets of day 12.
+
+### What was tried
+- The built program in a terminal: TICKET.md's seven cases, which all hold, and the cases in questions 1 to 3.
+- Ctrl-C and four signals in the middle of a letter, each of which put the terminal back. Ctrl-Z in a form and in the replay. Pausing, resuming and restarting the replay against a clock. Keys under the question about quitting, a key straight after a refusal, pasted text, function keys, NO_COLOR, and windows from 1 by 1 to 500 by 200. With Caps Lock on, the ports' keys work, but `p`, `q` and `r` do nothing.
+- 11,000 games played by their keys through a caller that isn't committed, in five styles, and spread over eight window sizes from 80 by 24 to 200 by 24 and 80 by 60. A separate model, given the luck and Robin's moves, agreed on each delivery, the ports that sent it on, each plan, the days of arrival in port and at sea, where Robin mailed, the ending, and the replay's beliefs and count of unread letters. No line was cut short, and the replay's charts kept every port, `@`, `♥` and `?`.
