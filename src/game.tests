@@ -155,19 +155,43 @@ fn log_entry(me: Traveler) -> Text {
   "{me.place} {mailed} {collected}\n"
 }
 
+fn recorded_games() -> List<List<Page>> {
+  List.filled_by(400, index => {
+    seed = u32(index / 2)
+    play(Game.new(seed), if index % 2 == 0 { List<Move>() } else { busy_moves(seed) })
+  })
+}
+
+fn digest(pages: [Page]) -> Text {
+  log = pages.map(page => log_entry(page.you) + log_entry(page.partner)).join("")
+  codec.hex(sha256.sha256(log))
+}
+
 // Record the digest again only for a change that's meant to alter how games go.
 test "the same deals and moves give the sailings, meetings and deliveries on record" {
-  var log = ""
-  for seed in 0..200 {
-    for moves in [List<Move>(), busy_moves(u32(seed))] {
-      for page in play(Game.new(u32(seed)), moves) {
-        log.add(log_entry(page.you) + log_entry(page.partner))
-      }
-    }
+  expect digest(recorded_games().flat_map(story => story))
+    == "72342f787dc915c3d57ea68de219daf8a0e204f32b0a650f3122f36add2b37d5"
+}
+
+// For each of those games, a digit in base 18. It counts the days until your partner's first choice
+// of port is one that's too far, or all of the days if it never is.
+const days_before_too_far: List<Text> = [
+  "dhdfdddhdedhaddddbdhdfhedfhfhhdhhhdhdhdhddefhchhdhhhh9hhcadhhhdhhhddhfdcdhdhdedh",
+  "hhdhhehhhhhgdhdhdgdhdhhhhhdhdddhdhehdedehgdghbdheededhdhdhdhehhhdfdhdedddfdhdbdh",
+  "dfahdeehdddhdhd9ebdhdddhdbdhdhdhdhdededhhhcehbaadfehdhdhehdfdededhdfddahdgdchedf",
+  "dfhhdhh7dhchdcchafdhdhahdhaahhdhdhahdgeedhdhdhdecfdhdhdeehdhdhdhehchdadhdhdhdeee",
+  "hfdfdddddhdhhddhcedadhdhhhdhdhdhdhddehcehhdhhddedhdddfdhddhhdhefhddhdfdhdhdhccdb",
+]
+
+// This digest is from a partner who would propose any port, however far.
+test "keeping to ports that are near enough changes no game until it rules one out" {
+  days = days_before_too_far.join("").char_list()
+  var pages = List<Page>()
+  for index, story in recorded_games() {
+    pages.extend(story[..days[index].to_digit(18) else panic("that isn't a digit")])
   }
 
-  expect codec.hex(sha256.sha256(log))
-    == "72342f787dc915c3d57ea68de219daf8a0e204f32b0a650f3122f36add2b37d5"
+  expect digest(pages) == "458128918844f6d21242f42a3a070c7af48a7040d44b0eb6e27892151d8e7f85"
 }
 
 test "fog delays both travelers' letters, by up to two days" {
