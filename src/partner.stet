@@ -40,6 +40,22 @@ pub fn next_letter(me: Traveler, today: Day) -> Draft? uses nothing {
   // It never sends its sweetheart to a meeting that it couldn't make in clear weather.
   claim if result is some(draft) and draft.card is not :cancel { me.can_keep(draft.meeting, today) }
 
+  // Nor does it propose one that its sweetheart would miss even if all went well.
+  claim if result is some(draft) and me.port() is some(here) and is_proposal(me, draft, today) {
+    soonest_arrival(here, draft.to, draft.meeting.port, today) <= draft.meeting.day
+  }
+
+  // With no meeting to look forward to, it proposes one if it has a card and both could get there.
+  claim if me.port() is some(here) and (me.plan() is not :standing(_) or is_stood_up(me, today)) {
+    has_card = me.card_refusal(:promise, today) is none or me.card_refusal(:ask, today) is none
+    has_port = any port in Port.all {
+      me.can_keep(Meeting { port, day: last_day }, today)
+        and soonest_arrival(here, me.belief().address, port, today) <= last_day
+    }
+
+    (result is some(draft) and is_proposal(me, draft, today)) == (has_card and has_port)
+  }
+
   // It cancels only the plan that stands.
   claim if result is some(draft) and draft.card is :cancel {
     me.plan() is :standing(plan) and draft.meeting == plan.meeting
@@ -55,6 +71,25 @@ pub fn next_letter(me: Traveler, today: Day) -> Draft? uses nothing {
   // It's at the right port, and the day has gone by with no sign of its sweetheart.
   if here == plan.meeting.port and plan.meeting.day < today { return proposal(me, here, today) }
   postponement(me, plan, today) else apology(me, plan, today) else proposal(me, here, today)
+}
+
+// It's at the plan's port, and the day has gone by.
+spec fn is_stood_up(me: Traveler, today: Day) -> Bool {
+  me.plan() is :standing(plan)
+    and me.place == :ashore(plan.meeting.port)
+    and plan.meeting.day < today
+}
+
+// Every promise or ask is a proposal, except a promise to come to the port that's already planned.
+spec fn is_proposal(me: Traveler, draft: Draft, today: Day) -> Bool {
+  is_planned = me.plan() is :standing(plan) and plan.meeting.port == draft.meeting.port
+  draft.card is :ask or (draft.card is :promise and (not is_planned or is_stood_up(me, today)))
+}
+
+// The first day that someone waiting at `address` could be at `port`, after reading a letter that's
+// mailed from `here` today. They have every ticket, and there's no fog or storm.
+spec fn soonest_arrival(here: Port, address: Port, port: Port, today: Day) -> Int {
+  today + post.mail_days(here, address) + chart.distance(address, port)
 }
 
 // Returns the neighboring port to sail for today, or none to stay.
