@@ -2,6 +2,8 @@
 
 A cooperative card game for the terminal. You and Robin, whom the computer plays, are sweethearts on opposite shores, each with a private hand of sailing tickets. You have 17 days to be in the same port, and can only arrange it by mail. Letters take days, follow the addresses that each of you leaves on sailing, and may be out of date when they're read. Each of Robin's also tells which ports Robin could reach when writing it. The ending replays both journeys side by side, with what each of you believed.
 
+Robin proposes only a port that's *near enough*: someone waiting where Robin mails the letter could read it and get there by day 17, with any tickets, and with no fog or storm. Robin can't know where you are, what you hold or what the weather will do, so you may still be unable to make it. Late in a game, Robin may have nothing to propose.
+
     stet build
     tmp/main             # a random deal
     tmp/main --deal 2    # the same tickets and weather each time
@@ -33,7 +35,8 @@ These hold for every deal and every way of playing it. They're about the game it
 - **The order of arrival doesn't matter.** Neither the order that letters came in nor the ports that sent them on can change what Robin believes, or which ship Robin takes for that plan. That the order can't change what Robin writes next, and so where that letter takes Robin, is only tested.
 - **Robin acts on that plan.** After writing any letter for the day, Robin sails only by the first leg of the route to it, and does so at once if the tickets reach it, whoever wrote it. The exception is Robin's own ask, where Robin waits for an answer while there's time to spare. The game carries out just what Robin chose, and those choices are always legal.
 - **Robin writes in good faith.** Robin never writes a different plan while able to keep the newest, never proposes a meeting that the tickets couldn't make in clear weather, and cancels only the plan that stands.
-- **Robin answers the newest plan,** when in port with the card for it. If its day is still ahead, your ask gets a promise if Robin can keep it, and a plan that Robin can't keep gets a cancel or another letter. If Robin is running late but can reach the port by day 17, Robin promises that same port, even after the meeting's day. That ends once Robin gets there, so a Robin who lands late may not wait. That Robin proposes a meeting when there's none, its port, the day that Robin names, and where the letter is sent, are only tested.
+- **Robin proposes only ports that are near enough,** and names a day that leaves time for that letter and that trip. This covers every promise and ask of Robin's, except a promise to come to the port that's already planned. When no plan stands, or Robin is at its port after its day, Robin proposes just if in port with a promise or an ask to play, and able to reach such a port by day 17. Which of those ports Robin picks, and the distances, are only tested.
+- **Robin answers the newest plan,** when in port with the card for it. If its day is still ahead, your ask gets a promise if Robin can keep it, and a plan that Robin can't keep gets a cancel or another letter. If Robin is running late but can reach the port by day 17, Robin promises that same port, even after the meeting's day. That ends once Robin gets there, so a Robin who lands late may not wait. That Robin proposes afresh in place of a plan that's out of reach, the exact day that Robin names, and where the letter is sent, are only tested.
 - **Robin's letters tell where Robin can go.** Each names just the ports that Robin's tickets reached from its postmark as it was written, however long the trip, and that port too. Your traveler goes by the most recently written one that you've read, and knows nothing until there's one. No letter of yours carries such a list. Robin may have sailed or drawn a ticket since, so it needn't still be true.
 - **A route is the quickest that the tickets buy** in clear weather, and one is found whenever there is one. While you're at sea, where it starts and the day that it gets you there are only tested.
 - **Every move is paid for.** Boarding spends one ticket for a lane on the chart, and writing spends one card of its kind. A legal move is never refused, and a refused one changes nothing. Overnight, a ship lands if it's due, which ends its traveler's address at that port, each traveler draws one ticket on day 12, and nothing else changes but the letters.
@@ -43,7 +46,7 @@ These hold for every deal and every way of playing it. They're about the game it
 - **The screen gives nothing away.** Whole games are played by their keys, beside a twin that has your traveler but another deal's Robin, post and weather. Every screen has to match. The compiler also keeps Robin's traveler and the post private to the game, and lets only the game work out the deal and the weather.
 - **The replay has no hindsight.** Over 20 games, each day's screen stays the same when the later days are swapped for another game's. Its words and marks are also compared with what each traveler knew that day.
 - **The list of letters and the form agree on where Robin can go.** On each morning of 15 games, the list, and a promise's form for every port if you're free to write one, are compared with a slow model.
-- **Telling you changes no game.** The sailings, letters and deliveries of 400 games match a record made before Robin's letters said where Robin can go.
+- **The same deal and moves give the same game.** The sailings, letters and deliveries of 400 games match a record. Until Robin's first choice of port is too far, they also match those of a Robin who would propose any port, and whose letters don't say where Robin can go.
 - That each key makes the move that it names, when a course is kept, that letters collected during play are each opened, what the screens say of addresses and of letters sent on, that a cancel of yours names the plan that stands, and that every screen fits.
 - The opening hands, the odds of storms and fog, and that your storms are no clue to Robin's weather.
 - The balance. Over 200 deals, a computer player in your seat wins under 5% by staying home, 20 to 50% by following Robin's letters in silence, and over 70% by writing too.

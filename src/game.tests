@@ -170,7 +170,7 @@ fn digest(pages: [Page]) -> Text {
 // Record the digest again only for a change that's meant to alter how games go.
 test "the same deals and moves give the sailings, meetings and deliveries on record" {
   expect digest(recorded_games().flat_map(story => story))
-    == "72342f787dc915c3d57ea68de219daf8a0e204f32b0a650f3122f36add2b37d5"
+    == "82a30be702bbb187c05ac9acf8992e3257ad707da65fc887551e4b32a3ea94c8"
 }
 
 // For each of those games, a digit in base 18. It counts the days until your partner's first choice

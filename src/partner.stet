@@ -149,7 +149,12 @@ fn apology(me: Traveler, plan: Letter, today: Day) -> Draft? {
 
 fn proposal(me: Traveler, here: Port, today: Day) -> Draft? {
   address = me.belief().address
-  choices = Port.all.filter(port => me.can_keep(Meeting { port, day: last_day }, today))
+  mail_days = post.mail_days(here, address)
+  choices = Port.all.filter(port => {
+    is_near_enough = today + mail_days + chart.distance(address, port) <= last_day
+    is_near_enough and me.can_keep(Meeting { port, day: last_day }, today)
+  })
+
   port = try choices.min_by(choice => drawbacks(me, choice, today))
 
   // It's worth waiting for an answer only with tickets that could suit a different one.
@@ -160,7 +165,6 @@ fn proposal(me: Traveler, here: Port, today: Day) -> Draft? {
   preferred: [Card; 2] = if has_alternative { [:ask, :promise] } else { [:promise, :ask] }
   card = try preferred.first_where(each_card => can_play(me, each_card, today))
 
-  mail_days = post.mail_days(here, address)
   answer_days = if card is :ask { 2 * mail_days } else { 0 }
   my_arrival = today + answer_days + sailing_days(me, port)
   their_arrival = today + mail_days + chart.distance(address, port)

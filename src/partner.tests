@@ -93,6 +93,33 @@ test "it sails for your later plan, even if the earlier one came last" {
   expect next_port(at_lorne(tickets, [newer, older]), 5) == :marram
 }
 
+// A letter takes three days from Lorne to Alder. From there, Gannet is four days and Jasper is six.
+test "it proposes a port until it's too far" {
+  expect next_letter(at_lorne(tickets, []), 10) == draft_for(:promise, :gannet, 17, :alder)
+  expect next_letter(at_lorne(tickets, []), 11) is none
+}
+
+test "it accepts or puts off your meeting, however far that is from where it writes to you" {
+  (due, promised) = each((16, 16), (12, 17))
+  asked = at_lorne(tickets, [letter_by(:you, 1, :ask, :jasper, due)])
+  expect next_letter(asked, 14) == draft_for(:promise, :jasper, promised, :alder)
+}
+
+test "with nothing near enough, it still cancels, and still heads for a plan as if out of cards" {
+  out_of_reach = at_lorne(tickets, [letter_by(:you, 1, :ask, :haven, 16)])
+  expect next_letter(out_of_reach, 14) == draft_for(:cancel, :haven, 16, :alder)
+  overdue = at_lorne(tickets, [letter_by(:you, 1, :ask, :gannet, 12)])
+  expect next_letter(overdue, 14) is none and next_port(overdue, 14) == :jasper
+}
+
+// A deal depends on the first proposal.
+test "no port is too far on day 1" {
+  for address in Port.all {
+    slowest_mail = Port.all.map(here => post.mail_days(here, address)).max() else panic("no ports")
+    expect Port.all.all(port => 1 + slowest_mail + chart.distance(address, port) <= last_day)
+  }
+}
+
 type Hand = List<Line> where it.size <= 6
 
 // Each draft is written on a day of its own.

@@ -65,11 +65,11 @@ test "a letter that's been read is listed under the chart, and in the postbag" {
 
 // You're kept away until several of Robin's letters are waiting at home, and are then put there.
 fn before_several_letters() -> App {
-  dealt = Game.new(0)
-  away = if dealt.you.port() == :brine { Port.alder } else { Port.brine }
+  dealt = Game.new(6)
+  away = if dealt.you.port() == :marram { Port.lorne } else { Port.marram }
   var game = with_you(dealt, Traveler.new(:you, away, dealt.you.sweethearts_home, []))
   while game.today < 15 { game.end_day(none) }
-  with_game(App.new(0), with_you(game, dealt.you))
+  with_game(App.new(dealt.seed), with_you(game, dealt.you))
 }
 
 fn type_keys(edit app: App, keys: Str) -> Text {
