@@ -2,6 +2,7 @@
 import ./app { App }
 import ./chart { Line, Port }
 import ./game
+import ./letters
 import ./partner
 import ./typing { played, screen_of }
 
@@ -85,6 +86,30 @@ test "with no tickets left, Robin can reach one port" {
 test "a letter that's held for you tells you nothing" {
   app = played(2, [(1, "pa\rd\r")], 5)
   expect app.game.you.received.is_empty() and list_of(app).contains(unknown)
+}
+
+test "the list and the form say when Robin could reach a port, since Robin may have left it" {
+  third = played(573, [], 3)
+  expect list_of(third).contains(unknown) and screen_of(third, "1k").contains(unknown)
+
+  fourth = played(573, [], 4)
+  expect list_of(fourth).contains("On day 1, Robin could reach Jasper, Kestrel, Lorne and Marram.")
+  expect after_reading(fourth, "1k").contains("On day 1, Robin could reach Kestrel.")
+  expect after_reading(fourth, "1c").contains("On day 1, Robin couldn't reach Corra.")
+}
+
+test "an older letter that comes last changes neither the day nor the ports" {
+  moves: [(Int, Str); 3] = [(1, "1g\r\rm\r\r"), (3, "\r"), (6, "1h\r\x1b[D\rm\r\r")]
+  sixth = played(64, moves, 6)
+  expect screen_of(sixth).contains("A letter from Robin! Cancel")
+  expect list_of(sixth).contains("On day 4, Robin could reach ")
+
+  (day, written) = each((9, 5), (10, 1))
+  app = played(64, moves, day)
+  expect app.game.you.sent[1].meeting == letters.Meeting { port: :haven, day: 14 }
+  expect app.mode is :reading(index) and app.game.you.news()[index].written == written
+  ports = "Elver, Fulmar, Haven, Isola, Jasper, Kestrel, Lorne and Marram"
+  expect list_of(app).contains("On day 5, Robin could reach {ports}.")
 }
 
 // This is the open question in NOTES.md.
