@@ -140,7 +140,7 @@ fn reach_that_morning(page: game.Page) -> Set<Port> {
   }
 }
 
-test "in whole games, the list and the form both give Robin's reach as of the latest letter" {
+test "in whole games, the list and the form both give Robin's reach on the day that they name" {
   set_time_limit(120s)
   var forms_compared = 0
   for seed in 0..15 {
@@ -158,14 +158,17 @@ test "in whole games, the list and the form both give Robin's reach as of the la
       written = you.news().map(letter => letter.written).max() else continue
       expected = reach_that_morning(story[written - 1])
 
-      named = (list.cut_text("Robin can reach ").1 else panic("{list}")).cut('.').0
+      as_of = "On day {written}, Robin"
+      expect list.contains("{as_of} could reach ") and not list.contains("Robin can")
+      named = (list.cut_text("{as_of} could reach ").1 else panic("{list}")).cut('.').0
       expect named.replace(" and", ",")
         == expected.keys().map(port => port.title).sorted().join(", ")
       if you.card_refusal(:promise, morning.game.today) is not none { continue }
       for port in Port.all {
-        verb = if expected.has(port) { "can" } else { "can't" }
+        verb = if expected.has(port) { "could" } else { "couldn't" }
         form = after_reading(morning, "1{port.title[..1]}")
-        expect form.contains("Robin {verb} reach {port.title}.")
+        expect form.contains("{as_of} {verb} reach {port.title}.")
+          and not form.contains("Robin can")
         forms_compared += 1
       }
     }
