@@ -13,7 +13,7 @@
 7. The ending tells the truth: we win just when we're in one port on one day, and the replay shows what each of us believed on that day, with no hindsight.
 8. A letter moves on only by an address that its own reader left at that port, and always does while that address stands, on the day that it lands, unless the game has ended.
 9. During play, forwarding tells neither of us anything about the other that isn't in a letter we've read.
-10. The list of letters and the form never disagree about whether Robin can reach a port.
+10. The list of letters and the form never disagree about whether Robin could reach a port, or when.
 11. My letters tell Robin nothing of my tickets, and what Robin's letters tell of Robin's changes no sailing, meeting or delivery.
 12. Robin never proposes a port that isn't near enough, as README.md defines that.
 
@@ -30,7 +30,7 @@
 - A letter that's sent on takes as long as one that its writer mailed between those ports that day, in the writer's fog. Nothing is sent on on the morning that the game ends.
 - A letter that you open names up to three ports that sent it on, and counts any more. The list of letters gives your standing addresses, oldest first. During play, ✉ shows only a letter's first trip, as it would go with no fog.
 - Each of Robin's letters tells where Robin can go: its postmark, and every port that the tickets in hand reach from there, however long the trip. That's as Robin writes, before any sailing that day. You go by the most recently written one that you've read, whatever order they came in.
-- The list of letters names all of those ports, alphabetically, under your addresses. The form of a promise or an ask says whether the meeting's port is one of them, which is only advice. A cancel's form says nothing of it. Until you've read a letter, the list and the form say that you don't know yet.
+- The list of letters names all of those ports, alphabetically, under your addresses. The form of a promise or an ask says whether the meeting's port is one of them, which is only advice. Both give the day that Robin wrote that letter, as in "On day 1, Robin could reach Kestrel." A cancel's form says nothing of it. Until you've read a letter, the list and the form say that you don't know yet.
 - The replay gives each address on the day that it's left, each letter that's sent on, and the date of each one read. Its charts shrink on a day with too much to tell.
 - A plotted course outlasts the list of letters, the rules, a discarded letter and the choice of an address. Collecting or mailing a letter clears it, but a promise that you can keep plots its port.
 - Travelers meet, and collect letters, in the morning. Passing at sea doesn't count, and any port or day will do, whatever was planned. The game is lost if they're apart on the morning of day 17.

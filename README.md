@@ -15,9 +15,9 @@ It needs a UTF-8 terminal of at least 80 columns by 24 rows. The first screen ha
 | a to m | Plots a course to the port with that first letter |
 | Enter | Sails the next leg of the course |
 | Space | Waits a day, or sails on |
-| 1, 2, 3 | Writes a promise, an ask or a cancel. Fill each blank with a port's letter or ← →, and press Enter. A promise's or an ask's form says whether Robin can reach its port, going by Robin's latest letter |
+| 1, 2, 3 | Writes a promise, an ask or a cancel. Fill each blank with a port's letter or ← →, and press Enter. A promise's or an ask's form says whether Robin could reach its port on the day of Robin's latest letter |
 | p | Chooses where your mail goes when you next sail, by a port's letter or ← → and Enter. The port that you're in holds it there |
-| r, ?, q | Lists your letters, your addresses and where Robin can go; shows the rules; quits |
+| r, ?, q | Lists your letters, your addresses and where Robin could go; shows the rules; quits |
 | ← →, Space | Steps through the replay, or plays and pauses it |
 | n, s | After the ending, starts a new deal or the same one |
 
@@ -37,7 +37,7 @@ These hold for every deal and every way of playing it. They're about the game it
 - **Robin writes in good faith.** Robin never writes a different plan while able to keep the newest, never proposes a meeting that the tickets couldn't make in clear weather, and cancels only the plan that stands.
 - **Robin proposes only ports that are near enough,** and names a day that leaves time for that letter and that trip. This covers every promise and ask of Robin's, except a promise to come to the port that's already planned. When no plan stands, or Robin is at its port after its day, Robin proposes just if in port with a promise or an ask to play, and able to reach such a port by day 17. Which of those ports Robin picks, and the distances, are only tested.
 - **Robin answers the newest plan,** when in port with the card for it. If its day is still ahead, your ask gets a promise if Robin can keep it, and a plan that Robin can't keep gets a cancel or another letter. If Robin is running late but can reach the port by day 17, Robin promises that same port, even after the meeting's day. That ends once Robin gets there, so a Robin who lands late may not wait. That Robin proposes afresh in place of a plan that's out of reach, the exact day that Robin names, and where the letter is sent, are only tested.
-- **Robin's letters tell where Robin can go.** Each names just the ports that Robin's tickets reached from its postmark as it was written, however long the trip, and that port too. Your traveler goes by the most recently written one that you've read, and knows nothing until there's one. No letter of yours carries such a list. Robin may have sailed or drawn a ticket since, so it needn't still be true.
+- **Robin's letters tell where Robin can go.** Each names just the ports that Robin's tickets reached from its postmark as it was written, however long the trip, and that port too. Your traveler goes by the most recently written one that you've read, with the day that it was written, and knows nothing until there's one. No letter of yours carries such a list. Robin may have sailed or drawn a ticket since, so it needn't still be true.
 - **A route is the quickest that the tickets buy** in clear weather, and one is found whenever there is one. While you're at sea, where it starts and the day that it gets you there are only tested.
 - **Every move is paid for.** Boarding spends one ticket for a lane on the chart, and writing spends one card of its kind. A legal move is never refused, and a refused one changes nothing. Overnight, a ship lands if it's due, which ends its traveler's address at that port, each traveler draws one ticket on day 12, and nothing else changes but the letters.
 - **The ending is true.** The game is won just when you're both ashore in one port, and is otherwise lost on day 17. Each day is recorded with both travelers as they were, and is never rewritten. What the replay says that each did and believed on a day doesn't depend on any later day.
@@ -45,7 +45,7 @@ These hold for every deal and every way of playing it. They're about the game it
 ## What's only tested
 - **The screen gives nothing away.** Whole games are played by their keys, beside a twin that has your traveler but another deal's Robin, post and weather. Every screen has to match. The compiler also keeps Robin's traveler and the post private to the game, and lets only the game work out the deal and the weather.
 - **The replay has no hindsight.** Over 20 games, each day's screen stays the same when the later days are swapped for another game's. Its words and marks are also compared with what each traveler knew that day.
-- **The list of letters and the form agree on where Robin can go.** On each morning of 15 games, the list, and a promise's form for every port if you're free to write one, are compared with a slow model.
+- **The list of letters and the form agree on where Robin could go, and when.** On each morning of 15 games, the list, and a promise's form for every port if you're free to write one, are compared with a slow model.
 - **The same deal and moves give the same game.** The sailings, letters and deliveries of 400 games match a record. Until Robin's first choice of port is too far, they also match those of a Robin who would propose any port, and whose letters don't say where Robin can go.
 - That each key makes the move that it names, when a course is kept, that letters collected during play are each opened, what the screens say of addresses and of letters sent on, that a cancel of yours names the plan that stands, and that every screen fits.
 - The opening hands, the odds of storms and fog, and that your storms are no clue to Robin's weather.

@@ -46,13 +46,14 @@ pub proof fn partner_ignores_arrival_order(game: Game, shuffled: Traveler) {
   letters.arrival_order_is_ignored(game.partner.letters(), shuffled.letters())
 }
 
-// You know where your partner can go just by the most recently written letter that you've read.
-// Your partner is never told where you can.
+// You know where your partner could go, and when, just by the most recently written letter that
+// you've read. Your partner is never told where you can.
 pub proof fn reach_is_told_only_to_you(game: Game) {
   claim match game.you.sweethearts_reach() {
     none => game.you.received.is_empty()
-    some(ports) => any latest in game.you.news() {
-      latest.reach == ports
+    some(reach) => any latest in game.you.news() {
+      latest.reach == reach.ports
+        and latest.written == reach.day
         and game.partner.sent.has(latest)
         and every other in game.you.news() { other.written <= latest.written }
     }

@@ -25,8 +25,7 @@ test "until a letter comes, you don't know where Robin can go" {
   expect list_of(app).contains(unknown) and screen_of(app, each("1", "2")).contains(unknown)
 }
 
-const first_reach =
-  "Robin can reach Corra, Fulmar, Gannet, Haven, Isola, Jasper, Kestrel, Lorne and Marram."
+const first_reach = "On day 1, Robin could reach Corra, Fulmar, Gannet, Haven, Isola, Jasper, Kestrel, Lorne and Marram."
 
 test "after the first letter, the list names every port, under your addresses" {
   app = played(2, [], 4)
@@ -36,11 +35,12 @@ test "after the first letter, the list names every port, under your addresses" {
 
 test "the form follows the meeting's port, and leads to a better offer" {
   app = played(2, [], 4)
-  expect after_reading(app, "1d").contains("Robin can't reach Dunlin.")
-  expect after_reading(app, "1d{right}{right}").contains("Robin can reach Fulmar.")
+  expect after_reading(app, "1d").contains("On day 1, Robin couldn't reach Dunlin.")
+  expect after_reading(app, "1d{right}{right}").contains("On day 1, Robin could reach Fulmar.")
   for keys in ["", "\r", "\r{right}", "\r\rm", "\r\rd"] {
     screen = after_reading(app, "1dh{keys}")
-    expect screen.contains("Robin can reach Haven.") and screen.contains("waits or is sent on.")
+    expect screen.contains("On day 1, Robin could reach Haven.")
+      and screen.contains("waits or is sent on.")
   }
 
   ended = played(2, [(4, "1dh\r{right}\rm\r\r"), (6, "h\r")], 17)
@@ -57,7 +57,7 @@ test "a cancel's form says nothing of where Robin can go" {
 test "it's only advice, so you can ask for a port that Robin can't reach" {
   app = played(2, [], 4)
   discarded = "3\x1b"
-  expect after_reading(app, "{discarded}2d").contains("Robin can't reach Dunlin.")
+  expect after_reading(app, "{discarded}2d").contains("On day 1, Robin couldn't reach Dunlin.")
   mailed = after_reading(app, "{discarded}2d\r\r\r")
   expect mailed.contains("The plan is Dunlin") and mailed.contains("Ask ×1")
 }
@@ -70,17 +70,20 @@ fn with_fewer_tickets(day: Int) -> App {
 test "a later letter names fewer ports, once Robin has spent a ticket" {
   fourth = list_of(with_fewer_tickets(4))
   expect fourth.contains("Promise: Fulmar by day 10") and fourth.contains("Ask: Alder by day 16")
-  expect fourth.contains("Robin can reach Fulmar, Gannet, Isola, Jasper, Lorne and Marram.")
+  expect fourth.contains(
+    "On day 1, Robin could reach Fulmar, Gannet, Isola, Jasper, Lorne and Marram."
+  )
 
   eighth = with_fewer_tickets(8)
   expect screen_of(eighth).contains("Cancel, written at Isola")
-  expect list_of(eighth).contains("Robin can reach Fulmar, Gannet, Isola, Jasper and Lorne.")
+  expect list_of(eighth)
+    .contains("On day 6, Robin could reach Fulmar, Gannet, Isola, Jasper and Lorne.")
 }
 
 test "with no tickets left, Robin can reach one port" {
   app = played(16, [(1, "1l\r\rb\r ")], 10)
   expect screen_of(app).contains("A letter from Robin! Cancel")
-  expect list_of(app).contains("Robin can reach Gannet.")
+  expect list_of(app).contains("On day 8, Robin could reach Gannet.")
 }
 
 test "a letter that's held for you tells you nothing" {

@@ -20,6 +20,10 @@ pub data Draft { card: Card, meeting: Meeting, to: Port }
 // What a traveler makes of their letters: the plan, and where a letter should find the other one.
 pub data Belief { plan: Plan, address: Port }
 
+// Where a traveler's sweetheart could go on one day. They may have sailed or drawn a ticket since,
+// which the traveler has no way to know.
+pub data Reach { day: Day, ports: List<Port> }
+
 pub table Refusal   | message: Str {
   at_sea            | "That will have to wait until you land."
   no_ticket         | "You have no ticket for that trip."
@@ -94,9 +98,11 @@ pub fn Traveler.latest_news(self) -> Letter? {
   @news().max_by(letter => letter.recency())
 }
 
-// Returns where the sweetheart can go, as far as their letters have said. They may have sailed or
-// drawn a ticket since, which a traveler has no way to know.
-pub fn Traveler.sweethearts_reach(self) -> List<Port>? { @latest_news()?.reach }
+// Returns where the sweetheart could go when they wrote their latest letter.
+pub fn Traveler.sweethearts_reach(self) -> Reach? {
+  latest = try @latest_news()
+  Reach { day: latest.written, ports: try latest.reach }
+}
 
 pub fn Traveler.belief(self) -> Belief {
   claim result.plan == @plan()

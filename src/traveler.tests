@@ -87,5 +87,5 @@ test "a late letter with old news doesn't change where you think your partner ca
   older = Letter { ..letter_by(:partner, 1, :promise, :haven, 9), reach: [:gannet, :haven] }
   newer = Letter { ..letter_by(:partner, 3, :cancel, :haven, 9), reach: [:gannet] }
   you.receive(direct(each([older, newer], [newer, older])))
-  expect you.sweethearts_reach() == [:gannet]
+  expect you.sweethearts_reach() == Reach { day: 3, ports: [:gannet] }
 }

@@ -162,7 +162,7 @@ fn writing(edit app: App, take start: Form) {
   var letter = start
   board.show(you, today, letter.selected_port())
 
-  // Saying whether your partner can reach the meeting takes a row from the chart.
+  // Saying whether your partner could reach the meeting takes a row from the chart.
   rows = if letter.draft.card is :cancel { desk_rows } else { desk_rows + 1 }
   desk(rows, () => form.show(letter, you, today))
 

@@ -127,8 +127,8 @@ test "the list has room for every letter, an address for every ticket, and every
   var app = with_game(App.new(deal), with_you(Game.new(deal), you))
   screen = type_keys(edit app, "r")
   expect screen.count(" → ") == 14 and screen.contains("Fulmar.") and not screen.contains("…")
-  expect screen.contains("can reach Alder, Brine, Corra, Dunlin, Elver, Fulmar, Gannet, Haven,")
-  expect screen.contains("Isola, Jasper, Kestrel, Lorne and Marram.")
+  expect screen.contains("On day 7, Robin could reach Alder, Brine, Corra, Dunlin, Elver, Fulmar,")
+  expect screen.contains("Gannet, Haven, Isola, Jasper, Kestrel, Lorne and Marram.")
 }
 
 test "the chart's marks follow your letters" {

@@ -3,7 +3,7 @@ import ./chart { Lane, Port }
 import ./letters { Card, Day, Letter, Meeting, Plan, Who }
 import ./luck
 import ./post { Forwarding }
-import ./traveler { Traveler, Voyage }
+import ./traveler { Reach, Traveler, Voyage }
 
 pub const title = "Letters That Cross at Sea"
 pub const partner_name = "Robin"
@@ -57,13 +57,14 @@ pub fn address(forwarding: Forwarding) -> Text {
 const reach_is_unknown = "You don't know yet where {partner_name} can go."
 
 pub fn partners_reach(you: Traveler) -> Text {
-  ports = you.sweethearts_reach() else return reach_is_unknown
-  "{partner_name} can reach {series(ports.map(port => "{port.title}"))}."
+  Reach { day, ports } = you.sweethearts_reach() else return reach_is_unknown
+  "On day {day}, {partner_name} could reach {series(ports.map(port => "{port.title}"))}."
 }
 
 pub fn whether_partner_reaches(you: Traveler, port: Port) -> Text {
-  ports = you.sweethearts_reach() else return reach_is_unknown
-  "{partner_name} {if ports.has(port) { "can" } else { "can't" }} reach {port.title}."
+  Reach { day, ports } = you.sweethearts_reach() else return reach_is_unknown
+  verb = if ports.has(port) { "could" } else { "couldn't" }
+  "On day {day}, {partner_name} {verb} reach {port.title}."
 }
 
 pub fn name(who: Who) -> Str {
