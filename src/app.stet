@@ -47,13 +47,16 @@ pub fn App.sail_toward(edit self, port: Port) {
   @end_day(route.legs.first()?.to, port)
 }
 
+// Whether the right thing is showing for someone who has been shown `count` letters. No letter is
+// skipped, and the ending comes as soon as there's none left to open.
+spec fn App.is_next_after_reading(self, count: Int) -> Bool {
+  has_unread = count < @game.you.received.size
+  (@mode is :reading(index) and index == count) == has_unread
+    and (@mode is :ended) == (not has_unread and @game.ending() is not none)
+}
+
 pub fn App.end_day(edit self, sails_to: Port?, course: Port?) {
-  // The ending is shown as soon as there's one. Until then, the first new letter is opened.
-  claim if succeeds { (@mode is :ended) == (@game.ending() is not none) }
-  claim if succeeds and @game.ending() is none {
-    unread = old @game.you.received.size
-    (@mode is :reading(index) and index == unread) == (@game.you.received.size > unread)
-  }
+  claim if succeeds { @is_next_after_reading(old @game.you.received.size) }
 
   // A choice of address lasts until you sail, and no longer.
   claim @mail_to == if succeeds and sails_to is not none { none } else { old @mail_to }
@@ -74,6 +77,8 @@ pub fn App.end_day(edit self, sails_to: Port?, course: Port?) {
 
 // Opens the letter at `index`, or goes back to the chart if they've all been read.
 pub fn App.read_from(edit self, index: Size) {
+  claim @is_next_after_reading(index)
+
   @mode = if index < @game.you.received.size { :reading(index) } else { :sailing }
 }
 

@@ -1,6 +1,8 @@
-// Whole games that end on a morning when letters come, played by their keys.
+// Whole games, played by their keys, that check which letters are opened before the ending.
 import ./app { App }
-import ./typing { played, screen_of }
+import ./letters { Day }
+import ./partner
+import ./typing { played, screen_of, type_keys }
 
 test "a letter of the last morning is opened before the game is lost" {
   app = played(521, [], 17)
@@ -26,4 +28,55 @@ test "the letters of the morning that you meet are opened in turn, and then you 
   }
 
   expect screen_of(app, "\r\r").contains("at Dunlin! You meet on day 11.")
+}
+
+type Style = stays_home | never_writes | writes
+
+// Plays a deal, and puts away each letter that the screen shows. Returns the day and the screen of
+// each.
+fn letters_opened(edit app: App, style: Style) -> List<(Day, Text)> {
+  var opened = List<(Day, Text)>()
+  while app.game.ending() is none {
+    if style is :writes and partner.next_letter(app.game.you, app.game.today) is some(draft) {
+      app.mail(draft)
+    }
+
+    sails_to = partner.next_port(app.game.you, app.game.today)
+    app.end_day(if style is :stays_home { none } else { sails_to }, none)
+
+    var screen = screen_of(app)
+    while screen.contains("A letter from Robin!") {
+      opened.push((app.game.today, screen))
+      screen = type_keys(edit app, "\r")
+    }
+
+    expect screen.contains("The end of deal") == (app.game.ending() is not none)
+  }
+
+  opened
+}
+
+test "the letters that the replay has you read on a day are those that were opened that day" {
+  set_time_limit(120s)
+  var endings_with_letters = Set<Bool>()
+  for seed in 0..60 {
+    for style in Style.all {
+      var app = App.new(u32(seed))
+      opened = letters_opened(edit app, style)
+      for page in app.game.story() else panic("the game hasn't ended") {
+        expect page.you.news().size == opened.count(((day, _)) => day <= page.day)
+      }
+
+      for index, letter in app.game.you.news() {
+        expect opened[index].1.contains("at {letter.from.title} on day {letter.written} ─")
+      }
+
+      if opened.last()?.0 == app.game.today {
+        endings_with_letters.add(app.game.ending() == :missed)
+      }
+    }
+  }
+
+  // Some games are won on a morning with letters, and some are lost.
+  expect endings_with_letters.size == 2
 }

@@ -3,7 +3,7 @@ import extra/term_ui as ui
 import ./app { App }
 import ./view
 
-fn type_keys(edit app: App, keys: Str) -> Text {
+pub fn type_keys(edit app: App, keys: Str) -> Text {
   var session = ui.Session.new((80, 24))
   session.send_keys(keys, uses_alt: false)
   screen = session.render((edit provider) => with ui.View = edit provider { view.show(edit app) })
