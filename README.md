@@ -40,14 +40,16 @@ These hold for every deal and every way of playing it. They're about the game it
 - **Robin's letters tell where Robin can go.** Each names just the ports that Robin's tickets reached from its postmark as it was written, however long the trip, and that port too. Your traveler goes by the most recently written one that you've read, with the day that it was written, and knows nothing until there's one. No letter of yours carries such a list. Robin may have sailed or drawn a ticket since, so it needn't still be true.
 - **A route is the quickest that the tickets buy** in clear weather, and one is found whenever there is one. While you're at sea, where it starts and the day that it gets you there are only tested.
 - **Every move is paid for.** Boarding spends one ticket for a lane on the chart, and writing spends one card of its kind. A legal move is never refused, and a refused one changes nothing. Overnight, a ship lands if it's due, which ends its traveler's address at that port, each traveler draws one ticket on day 12, and nothing else changes but the letters.
+- **No letter is passed over.** Each morning, the last included, begins with the first new letter. The ending comes just when the game is over and no letter is left to open. That Enter goes on to the very next letter, and that no other key skips one, are only tested.
 - **The ending is true.** The game is won just when you're both ashore in one port, and is otherwise lost on day 17. Each day is recorded with both travelers as they were, and is never rewritten. What the replay says that each did and believed on a day doesn't depend on any later day.
 
 ## What's only tested
 - **The screen gives nothing away.** Whole games are played by their keys, beside a twin that has your traveler but another deal's Robin, post and weather. Every screen has to match. The compiler also keeps Robin's traveler and the post private to the game, and lets only the game work out the deal and the weather.
 - **The replay has no hindsight.** Over 20 games, each day's screen stays the same when the later days are swapped for another game's. Its words and marks are also compared with what each traveler knew that day.
+- **The replay has you read just what was opened.** Over 180 games, the letters on the screen each day are compared with those in the replay's record of that day.
 - **The list of letters and the form agree on where Robin could go, and when.** On each morning of 15 games, the list, and a promise's form for every port if you're free to write one, are compared with a slow model.
 - **The same deal and moves give the same game.** The sailings, letters and deliveries of 400 games match a record. Until Robin's first choice of port is too far, they also match those of a Robin who would propose any port, and whose letters don't say where Robin can go.
-- That each key makes the move that it names, when a course is kept, that letters collected during play are each opened, what the screens say of addresses and of letters sent on, that a cancel of yours names the plan that stands, and that every screen fits.
+- That each key makes the move that it names, when a course is kept, what the screens say of addresses and of letters sent on, that a cancel of yours names the plan that stands, and that every screen fits.
 - The opening hands, the odds of storms and fog, and that your storms are no clue to Robin's weather.
 - The balance. Over 200 deals, a computer player in your seat wins under 5% by staying home, 20 to 50% by following Robin's letters in silence, and over 70% by writing too.
 

@@ -66,20 +66,20 @@ pub fn App.end_day(edit self, sails_to: Port?, course: Port?) {
   if sails_to is not none { @mail_to = none }
   has_news = first_unread < @game.you.received.size
   @course = if has_news or @game.you.port() == course { none } else { course }
-  @mode = if @game.ending() is not none {
-    :ended
-  } else if has_news {
-    :reading(first_unread)
-  } else {
-    :sailing
-  }
+  @read_from(first_unread)
 }
 
-// Opens the letter at `index`, or goes back to the chart if they've all been read.
+// Opens the letter at `index`, or if they've all been read, goes on to the ending or the chart.
 pub fn App.read_from(edit self, index: Size) {
   claim @is_next_after_reading(index)
 
-  @mode = if index < @game.you.received.size { :reading(index) } else { :sailing }
+  @mode = if index < @game.you.received.size {
+    :reading(index)
+  } else if @game.ending() is not none {
+    :ended
+  } else {
+    :sailing
+  }
 }
 
 // If you can keep the meeting that you've just promised, your course is set for it.

@@ -1,6 +1,6 @@
 // Whole games in which mail is sent on, played by their keys.
 import ./app { App }
-import ./typing { played, screen_of }
+import ./typing { finished, played, screen_of }
 
 fn replay_of(app: App, day: Int) -> Text { screen_of(app, "\r" + "\x1b[C".repeat(day - 1)) }
 
@@ -25,7 +25,7 @@ test "a letter follows you" {
   expect opened.contains("Sent on by Alder and Dunlin.")
   expect opened.contains("Old news") and opened.contains("The plan is Haven by day 10.")
 
-  ended = played(2, moves, 17)
+  ended = finished(2, moves)
   expect screen_of(ended).contains("at Haven! You meet on day 9.")
   expect told(ended, " sends ") == [
     "4: Alder sends Robin's letter of day 1 on to Dunlin.",
@@ -35,7 +35,7 @@ test "a letter follows you" {
 
 test "mail that's held stays where it landed" {
   moves: [(Int, Str); 2] = [(1, "1h\r\rm\rpa\r\r"), (3, "\r")]
-  ended = played(2, moves, 17)
+  ended = finished(2, moves)
   expect ended.game.you.received.is_empty() and screen_of(ended).contains("You meet on day 9.")
   for day in 4..9 {
     expect screen_of(played(2, moves, day), "r").contains("Your addresses: Dunlin to Haven.")
@@ -58,7 +58,7 @@ test "the first letter can come last, and is no newer for it" {
   expect opened.contains("Ask, written at Alder on day 1") and opened.contains("be at Haven")
   expect opened.contains("Sent on by Marram, Kestrel and Jasper.")
   expect opened.contains("The plan is Fulmar by day 15.")
-  expect replay_of(played(21, moves, 17), 6).contains("Jasper sends Robin's letter of day 1 on")
+  expect replay_of(finished(21, moves), 6).contains("Jasper sends Robin's letter of day 1 on")
 }
 
 test "mail can be sent ahead, and waits there" {
@@ -69,7 +69,7 @@ test "mail can be sent ahead, and waits there" {
   expect seventh.game.you.received.size == 3 and list.contains("The plan is Fulmar by day 15.")
   expect list.contains("Your addresses: Marram to Gannet, Kestrel to Jasper, Jasper to Gannet.")
 
-  ended = played(21, moves, 17)
+  ended = finished(21, moves)
   expect replay_of(ended, 1).contains("Leaves an address: Marram to Gannet")
   expect told(ended, " sends ") == ["4: Marram sends Robin's letter of day 1 on to Gannet."]
   expect not replay_of(ended, 5).contains("unread")
@@ -79,7 +79,7 @@ test "mail can be sent ahead, and waits there" {
 
 test "a letter follows Robin" {
   moves: [(Int, Str); 2] = [(1, "1h\r\x1b[C\x1b[C\x1b[C\x1b[C\rb\rk\r"), (3, "h\r")]
-  ended = played(14, moves, 17)
+  ended = finished(14, moves)
   expect screen_of(ended).contains("at Haven! You meet on day 13.")
   eleventh = replay_of(ended, 11)
   expect eleventh.contains("Reads day 1's Promise: Haven by 14")
@@ -101,12 +101,12 @@ test "an address lapses in time for a letter that lands when you do" {
     and screen_of(fourth).contains("@Alder")
   expect not screen_of(fourth).contains("Sent on")
   expect screen_of(fourth, "\rr").contains("Your addresses: Brine to Alder.")
-  expect told(played(39, moves, 17), " sends ") == []
+  expect told(finished(39, moves), " sends ") == []
 }
 
 test "a letter can go in a circle, until the game ends" {
   moves: [(Int, Str); 2] = [(1, "d\r"), (3, "pa\rh\r")]
-  ended = played(2, moves, 17)
+  ended = finished(2, moves)
   expect ended.game.ending() == :missed
   expect ended.game.you.letters().all(letter => letter.written != 1)
   expect replay_of(ended, 17).contains("unread at Dunlin")

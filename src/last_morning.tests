@@ -30,6 +30,10 @@ test "the letters of the morning that you meet are opened in turn, and then you 
   expect screen_of(app, "\r\r").contains("at Dunlin! You meet on day 11.")
 }
 
+test "q still asks first while a letter of the last morning is open" {
+  expect screen_of(each(played(521, [], 17), before_meeting()), "q").contains("Give up on Robin?")
+}
+
 type Style = stays_home | never_writes | writes
 
 // Plays a deal, and puts away each letter that the screen shows. Returns the day and the screen of

@@ -21,7 +21,8 @@ fn twin_of(app: App, edit elsewhere: Game) -> App {
     }
 
     twin = with_you(elsewhere, app.game.you)
-    if twin.today == app.game.today and twin.ending() is none { return with_game(app, twin) }
+    is_playable = twin.ending() is none or twin.today == last_day
+    if twin.today == app.game.today and is_playable { return with_game(app, twin) }
     elsewhere = Game.new(elsewhere.seed +% 1)
   }
 }
@@ -47,13 +48,13 @@ fn compare_screens(seed: u32, size: (Int, Int)) -> List<(Int, Mode, Port?)> {
   var session = ui.Session.new(size), twin_session = ui.Session.new(size)
   var compared = List<(Int, Mode, Port?)>()
   _ = render(edit session, edit app)
-  while app.game.ending() is none {
+  while app.mode is not :ended {
     today = app.game.today
     var twin = twin_of(app, edit elsewhere)
     expect render(edit session, edit app) == render(edit twin_session, edit twin)
 
     // Within a day, a key has the same effect too, so a refusal gives nothing away.
-    while app.game.today == today {
+    while app.game.today == today and app.mode is not :ended {
       compared.push((today, app.mode, app.course))
       key = next_key(session, edit rng)
       session.send_event(key)
@@ -62,9 +63,9 @@ fn compare_screens(seed: u32, size: (Int, Int)) -> List<(Int, Mode, Port?)> {
       expect twin.game.today == app.game.today
 
       // So does the key that ends the day, unless the night brings different news or weather.
-      is_over = app.game.ending() is not none or twin.game.ending() is not none
-      has_same_news = not is_over and twin.game.you == app.game.you
-      if app.game.today == today or has_same_news { expect screen == twin_screen }
+      is_over = app.mode is :ended or twin.mode is :ended
+      has_same_news = app.game.today == today or twin.game.you == app.game.you
+      if has_same_news and not is_over { expect screen == twin_screen }
     }
   }
 
@@ -87,6 +88,11 @@ test "on every day and in every mode, the screen shows only what your traveler k
 
 test "a large window gives nothing away either" {
   expect not compare_screens(each(20, 21), (140, 40)).is_empty()
+}
+
+test "nor do the last morning's letters, before the ending is shown" {
+  (seed, day) = each((9, last_day), (16, 11))
+  expect compare_screens(u32(seed), (80, 24)).last() is some((on, :reading(_), _)) and on == day
 }
 
 test "nor does any other deal" (seed: u32) { expect not compare_screens(seed, (80, 24)).is_empty() }

@@ -1,6 +1,7 @@
 // Plays games by their keys at 80 by 24, for several files' tests.
 import extra/term_ui as ui
 import ./app { App }
+import ./letters
 import ./view
 
 pub fn type_keys(edit app: App, keys: Str) -> Text {
@@ -12,7 +13,7 @@ pub fn type_keys(edit app: App, keys: Str) -> Text {
 }
 
 // Types each move's keys on its day. Otherwise it puts away letters and waits, until the morning of
-// day `until` or the ending.
+// day `until` or the game's last.
 pub fn played(seed: u32, moves: [(Int, Str)], until: Int) -> App {
   var app = App.new(seed)
   while app.game.today < until and app.game.ending() is none {
@@ -22,6 +23,13 @@ pub fn played(seed: u32, moves: [(Int, Str)], until: Int) -> App {
     expect app.game.today == today + 1
   }
 
+  app
+}
+
+// Plays on until the ending is shown.
+pub fn finished(seed: u32, moves: [(Int, Str)]) -> App {
+  var app = played(seed, moves, letters.last_day)
+  while app.mode is :reading(_) { _ = type_keys(edit app, "\r") }
   app
 }
 

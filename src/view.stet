@@ -58,11 +58,12 @@ fn show_mode(edit app: App) {
   }
 }
 
-// A game that's under way would be lost, and q is next to a, so this asks first.
+// A game that's under way would be lost, and q is next to a, so this asks first. Until the ending
+// is shown, you can't know that there's one.
 fn offer_quit(edit app: App) {
   if ui.is_pressed(:char('q'), help: "quit") {
     has_begun = app.game.today > 1 or not app.game.you.sent.is_empty()
-    is_under_way = has_begun and app.game.ending() is none
+    is_under_way = has_begun and app.mode is not :ended and app.mode is not :replay(_, _)
     if is_under_way { app.is_confirming_quit = true } else { ui.quit() }
   }
 

@@ -258,6 +258,7 @@ test "the ending comes up on the morning that you meet, and names the port and t
       app.end_day(partner.next_port(app.game.you, app.game.today), none)
     }
 
+    while app.mode is :reading(_) { _ = type_keys(edit app, "\r") }
     (screen, today) = (type_keys(edit app, ""), app.game.today)
     expect app.mode is :ended
     if app.game.ending() is some(:met(port)) {
@@ -345,7 +346,8 @@ test "q quits unasked just when there's no play to lose" (seed: u32, chosen: Ste
   var app = App.new(seed), session = ui.Session.new((80, 24))
   session.send_keys(keys + "q", uses_alt: false)
   _ = render(edit session, edit app)
-  expect session.has_quit() == (app.game == Game.new(seed) or app.game.ending() is not none)
+  is_over = app.game.ending() is not none and app.mode is not :reading(_)
+  expect session.has_quit() == (app.game == Game.new(seed) or is_over)
 }
 
 test "any keys can be pressed, and every screen fits" (seed: u32, choices: [u8; 120]) {

@@ -35,8 +35,9 @@ fn main() {
   terminal.add("pg\r".bytes)
   wait_for(terminal, edit screen, "Your mail will go to Gannet.")
 
-  // Space waits a day, and Enter puts away any letters, or at the end starts the replay.
-  terminal.add(" \r\r\r".repeat(17).bytes)
+  // Space waits a day. Enter puts away each of up to seven letters, or at the end starts the
+  // replay.
+  terminal.add(" {"\r".repeat(8)}".repeat(17).bytes)
   wait_for(terminal, edit screen, "Believes:")
   terminal.add("q".bytes)
 
