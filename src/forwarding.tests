@@ -115,3 +115,10 @@ test "a letter can go in a circle, until the game ends" {
   expect first_ask.map(line => line.cut_text(" sends ").0).join(", ")
     == "4: Alder, 7: Dunlin, 8: Alder, 11: Dunlin, 12: Alder, 13: Dunlin, 14: Alder"
 }
+
+test "a letter that's mailed to the port that you're in doesn't cross Robin's" {
+  (to, crosses) = each(("a", false), ("m", true))
+  first_day = replay_of(finished(2, [(1, "1h\r\r{to}\r ")]), 1)
+  expect first_day.contains("Mails Promise: Haven by 10")
+  expect first_day.contains("Your letters are crossing at sea.") == crosses
+}
