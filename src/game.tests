@@ -1,6 +1,7 @@
 import codec
 import random
 import sha256
+import ./story { remarks }
 
 // Puts your traveler into another game, whose secrets they can't know.
 pub fn with_you(game: Game, you: Traveler) -> Game { Game { ..game, you } }
@@ -146,6 +147,34 @@ test "that holds in busy games too, where you write and sail whenever you can" {
   }
 
   expect read_elsewhere > 100
+}
+
+// Whether the model has a letter of this writer's between two ports, on a story's last day.
+fn model_has_letter_at_sea(seed: u32, story: [Page], moves: [Move], writer: Who) -> Bool {
+  page = story[story.size - 1]
+  page.traveler(writer).sent.any(letter => {
+    fate = model_fate(seed, story, moves, letter)
+    last_port = fate.sent_on_by.last() else letter.from
+    fate.lands > page.day and last_port != fate.port
+  })
+}
+
+test "letters are said to cross just when each of you has one between two ports" {
+  var crossings = 0
+  for index in 0..260 {
+    // Your letters go to each port in turn, so some stay where they are and some are sent back.
+    (seed, to) = (u32(index), Port.all[index % Port.all.size])
+    moves = busy_moves(seed)
+      .map(move => Move { ..move, draft: move.draft.map(each => Draft { ..each, to }) })
+    story = play(Game.new(seed), moves)
+    for page in story {
+      is_crossing = Who.all.all(who => model_has_letter_at_sea(seed, story[..page.day], moves, who))
+      expect remarks(page).has("Your letters are crossing at sea.") == is_crossing
+      if is_crossing { crossings += 1 }
+    }
+  }
+
+  expect crossings > 500
 }
 
 // Gives where a traveler is, what they've mailed, and what they've read.

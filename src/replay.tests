@@ -142,15 +142,6 @@ test "each half of the screen shows where its traveler was that day, and what th
     }
 
     expect story.remarks(page).all(remark => screen.text().contains(remark))
-    is_crossing = Who.all
-        .map(who => {
-          page.envelopes.count(
-            envelope => envelope.letter.writer == who and envelope.trip.lands > page.day
-          )
-        })
-        .min()
-      != 0
-    expect story.remarks(page).has("Your letters are crossing at sea.") == is_crossing
 
     is_last = index == pages.size - 1
     is_won = game.ending() is some(:met(_))
