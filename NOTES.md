@@ -32,7 +32,7 @@
 - A letter that you open names up to three ports that sent it on, and counts any more. The list of letters gives your standing addresses, oldest first. During play, ✉ shows only a letter's first trip, as it would go with no fog.
 - Each of Robin's letters tells where Robin can go: its postmark, and every port that the tickets in hand reach from there, however long the trip. That's as Robin writes, before any sailing that day. You go by the most recently written one that you've read, whatever order they came in.
 - The list of letters names all of those ports, alphabetically, under your addresses. The form of a promise or an ask says whether the meeting's port is one of them, which is only advice. Both give the day that Robin wrote that letter, as in "On day 1, Robin could reach Kestrel." A cancel's form says nothing of it. Until you've read a letter, the list and the form say that you don't know yet.
-- The replay gives each address on the day that it's left, each letter that's sent on, and the date of each one read. Its charts shrink on a day with too much to tell.
+- The replay gives each address on the day that it's left, each letter that's sent on, and the date of each one read. It says that your letters are crossing just on the days when each of you has one on its way from one port to a different one, whether mailed or sent on. Its charts shrink on a day with too much to tell.
 - A plotted course outlasts the list of letters, the rules, a discarded letter and the choice of an address. Collecting or mailing a letter clears it, but a promise that you can keep plots its port.
 - Travelers meet, and collect letters, in the morning. Passing at sea doesn't count, and any port or day will do, whatever was planned. The game is lost if they're apart on the morning of day 17. Won or lost, the last morning's letters are opened like any others, and the ending follows when you put the last away.
 - Robin mails to the meeting's port if your latest letter is a promise, to its postmark if it's another card, and to your home if there's none.

@@ -45,7 +45,7 @@ These hold for every deal and every way of playing it. They're about the game it
 
 ## What's only tested
 - **The screen gives nothing away.** Whole games are played by their keys, beside a twin that has your traveler but another deal's Robin, post and weather. Every screen has to match. The compiler also keeps Robin's traveler and the post private to the game, and lets only the game work out the deal and the weather.
-- **The replay has no hindsight.** Over 20 games, each day's screen stays the same when the later days are swapped for another game's. Its words and marks are also compared with what each traveler knew that day.
+- **The replay has no hindsight.** Over 20 games, each day's screen stays the same when the later days are swapped for another game's. Its words and marks are also compared with what each traveler knew that day, and over 260 games, its remark that letters are crossing is compared with a slow model of the post.
 - **The replay has you read just what was opened.** Over 180 games, the letters on the screen each day are compared with those in the replay's record of that day.
 - **The list of letters and the form agree on where Robin could go, and when.** On each morning of 15 games, the list, and a promise's form for every port if you're free to write one, are compared with a slow model.
 - **The same deal and moves give the same game.** The sailings, letters and deliveries of 400 games match a record. Until Robin's first choice of port is too far, they also match those of a Robin who would propose any port, and whose letters don't say where Robin can go.

@@ -31,8 +31,11 @@ pub spec fn is_one_a_port(forwardings: [Forwarding]) -> Bool {
   }
 }
 
-// A letter's passage between two ports. It's at sea until the day that it `lands`.
+// A letter's passage to a port. It can't be collected until the day that it `lands`.
 pub data Trip { from: Port, to: Port, left: Day, lands: Int }
+
+// A letter that's mailed to its own postmark never leaves port.
+pub fn Trip.is_at_sea(self, today: Day) -> Bool { @from != @to and @left <= today < @lands }
 
 fn trip_between(from: Port, to: Port, left: Day, fog: Fog) -> Trip {
   Trip { from, to, left, lands: left + mail_days(from, to) + fog }

@@ -99,7 +99,7 @@ pub fn remarks(page: Page) -> List<Text> {
   lines.push(agreement(meeting_of(page.you), meeting_of(page.partner)))
   lines.append(sendings_on(page))
 
-  at_sea = page.envelopes.filter(envelope => envelope.trip.lands > page.day)
+  at_sea = page.envelopes.filter(envelope => envelope.trip.is_at_sea(page.day))
   if Who.all.all(who => at_sea.any(envelope => envelope.letter.writer == who)) {
     lines.push("Your letters are crossing at sea.")
   }
