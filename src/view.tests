@@ -378,3 +378,25 @@ test "two deals look alike until news comes, if only Robin's tickets differ" {
   keys = each("", " ", "  ", "  r", "  ?", " g", "1h\r\r", "1h\r\r\r  ")
   expect after_typing(u32(twin), keys).1 == screen_after(keys)
 }
+
+test "with Caps Lock on, R opens and closes the letters, and P chooses an address" {
+  expect after_typing(deal, " R").0.mode is :postbag
+  expect screen_after(" P").contains("Hold my mail here at ‹Alder›")
+  expect after_typing(deal, each(" RR", " P{escape}")) == after_typing(deal, " ")
+}
+
+test "with Caps Lock on, Q asks, N keeps playing and Y quits" {
+  expect screen_after(" Q").contains("Give up on Robin?")
+  expect after_typing(deal, " QN") == after_typing(deal, " ")
+  var app = App.new(deal), session = ui.Session.new((80, 24))
+  session.send_keys(" QNQY")
+  _ = render(edit session, edit app)
+  expect session.has_quit()
+}
+
+test "with Caps Lock on, S starts the same deal again, and N a new one" {
+  ending = winning_keys + each("", "\r")
+  expect after_typing(deal, ending + "S").0 == App.new(deal)
+  fresh = after_typing(deal, ending + "N").0
+  expect fresh == App.new(fresh.game.seed) and fresh.game.seed != deal
+}
