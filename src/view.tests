@@ -1,4 +1,5 @@
 // A Session runs the view with no terminal.
+import clock
 import ./app { with_game }
 import ./game { Game, with_you }
 import ./luck
@@ -399,4 +400,33 @@ test "with Caps Lock on, S starts the same deal again, and N a new one" {
   expect after_typing(deal, ending + "S").0 == App.new(deal)
   fresh = after_typing(deal, ending + "N").0
   expect fresh == App.new(fresh.game.seed) and fresh.game.seed != deal
+}
+
+// Returns all that these keys lead to. Any new deal is the same one each time.
+fn outcome_of(keys: Str) -> (App, Text, Bool) {
+  var app = App.new(deal), session = ui.Session.new((80, 24))
+  session.send_keys(keys, uses_alt: false)
+  screen = with Random = clock.FakeRandom.new() { render(edit session, edit app) }
+  (app, screen, session.has_quit())
+}
+
+test "on every screen, every letter does the same in either case" {
+  // These lead to each mode, to the sea, to a form's address and to the question about quitting.
+  keys = each(
+    "",
+    " ",
+    "?",
+    until_first_letter,
+    "1",
+    "p",
+    "r",
+    "h\r",
+    "1\r\r",
+    " q",
+    winning_keys,
+    winning_keys + "\r",
+  )
+  for letter in "abcdefghijklmnopqrstuvwxyz".chars {
+    expect outcome_of("{keys}{letter.upper_ascii()}") == outcome_of("{keys}{letter}")
+  }
 }
