@@ -21,6 +21,8 @@ It needs a UTF-8 terminal of at least 80 columns by 24 rows. The first screen ha
 | ← →, Space | Steps through the replay, or plays and pauses it |
 | n, s | After the ending, starts a new deal or the same one |
 
+A letter key works in either case.
+
 For a first win, try deal 2. Press Enter to leave the rules, then `1`, `h` and Enter three times to promise Haven. Sail both legs with Enter, passing the days with Space, and wait there. Robin's first letter catches up with you on day 8, and Enter puts it away.
 
 ## What's proved
@@ -49,7 +51,7 @@ These hold for every deal and every way of playing it. They're about the game it
 - **The replay has you read just what was opened.** Over 180 games, the letters on the screen each day are compared with those in the replay's record of that day.
 - **The list of letters and the form agree on where Robin could go, and when.** On each morning of 15 games, the list, and a promise's form for every port if you're free to write one, are compared with a slow model.
 - **The same deal and moves give the same game.** The sailings, letters and deliveries of 400 games match a record. Until Robin's first choice of port is too far, they also match those of a Robin who would propose any port, and whose letters don't say where Robin can go.
-- That each key makes the move that it names, when a course is kept, what the screens say of addresses and of letters sent on, that a cancel of yours names the plan that stands, and that every screen fits.
+- That each key makes the move that it names, in either case, when a course is kept, what the screens say of addresses and of letters sent on, that a cancel of yours names the plan that stands, and that every screen fits.
 - The opening hands, the odds of storms and fog, and that your storms are no clue to Robin's weather.
 - The balance. Over 200 deals, a computer player in your seat wins under 5% by staying home, 20 to 50% by following Robin's letters in silence, and over 70% by writing too.
 

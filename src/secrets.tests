@@ -30,7 +30,7 @@ fn twin_of(app: App, edit elsewhere: Game) -> App {
 // Half of the keys are Enter or Space, so that the days go by. None of them quits.
 fn next_key(session: ui.Session, edit rng: random.Rng) -> Event {
   events =
-    session.active_events().filter(event => event is not :key(:char('y' | 'q' | 'A'..='M'), _))
+    session.active_events().filter(event => event is not :key(:char('y' | 'q' | 'A'..='Z'), _))
   onward = events.filter(event => event is :key(:enter | :char(' '), _))
   others = events.filter(event => event is not :key(:char('a'..='m'), _))
   choices = match rng.below(4) {

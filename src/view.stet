@@ -61,7 +61,7 @@ fn show_mode(edit app: App) {
 // A game that's under way would be lost, and q is next to a, so this asks first. Until the ending
 // is shown, you can't know that there's one.
 fn offer_quit(edit app: App) {
-  if ui.is_pressed(:char('q'), help: "quit") {
+  if is_letter_pressed('q', help: "quit") {
     has_begun = app.game.today > 1 or not app.game.you.sent.is_empty()
     is_under_way = has_begun and app.mode is not :ended and app.mode is not :replay(_, _)
     if is_under_way { app.is_confirming_quit = true } else { ui.quit() }
@@ -69,8 +69,8 @@ fn offer_quit(edit app: App) {
 
   if app.is_confirming_quit {
     ui.dialog("quit", "Give up on {words.partner_name}?", () => {
-      if ui.is_pressed(:char('y'), help: "quit") { ui.quit() }
-      if ui.is_pressed(:char('n'), help: "keep playing") or ui.is_pressed(:escape) {
+      if is_letter_pressed('y', help: "quit") { ui.quit() }
+      if is_letter_pressed('n', help: "keep playing") or ui.is_pressed(:escape) {
         app.is_confirming_quit = false
       }
 
@@ -88,12 +88,15 @@ fn desk(rows: Size = desk_rows, children: fn()) {
   ui.column(height: :fixed(rows), padding: (1, 0), children)
 }
 
-// Returns the port whose first letter was pressed, in either case.
+// A letter works in either case, and is listed in lower case.
+fn is_letter_pressed(letter: Char, help: Str = "") -> Bool {
+  ui.is_pressed(:char(letter.lower_ascii()), help: help)
+    or ui.is_pressed(:char(letter.upper_ascii()))
+}
+
+// Returns the port whose first letter was pressed.
 fn pressed_port() -> Port? {
-  Port.all.first_where(port => {
-    initial = Char(port.title[0])
-    ui.is_pressed(:char(initial)) or ui.is_pressed(:char(initial.lower_ascii()))
-  })
+  Port.all.first_where(port => is_letter_pressed(Char(port.title[0])))
 }
 
 fn sailing(edit app: App) {
@@ -137,12 +140,12 @@ fn sailing(edit app: App) {
     }
   }
 
-  if ui.is_pressed(:char('p'), help: if is_ashore { "mail" } else { "" }) {
+  if is_letter_pressed('p', help: if is_ashore { "mail" } else { "" }) {
     here = you.port() else fail Refusal.at_sea
     app.mode = :addressing(app.next_address() else here)
   }
 
-  if ui.is_pressed(:char('r'), help: "letters") { app.mode = :postbag }
+  if is_letter_pressed('r', help: "letters") { app.mode = :postbag }
   if ui.is_pressed(:char('?'), help: "rules") { app.mode = :help }
 }
 
@@ -209,7 +212,7 @@ fn postbag(edit app: App) {
     mail.show_list(you, you.letters().size)
   })
 
-  if ui.is_pressed(:escape, help: "back") or ui.is_pressed(:char('r')) { app.mode = :sailing }
+  if ui.is_pressed(:escape, help: "back") or is_letter_pressed('r') { app.mode = :sailing }
 }
 
 fn ended(edit app: App) {
@@ -245,6 +248,6 @@ fn replaying(edit app: App, index: Size, is_playing: Bool) {
 }
 
 fn offer_new_game(edit app: App) {
-  if ui.is_pressed(:char('n'), help: "new deal") { app = App.new(random_deal()) }
-  if ui.is_pressed(:char('s'), help: "same deal") { app = App.new(app.game.seed) }
+  if is_letter_pressed('n', help: "new deal") { app = App.new(random_deal()) }
+  if is_letter_pressed('s', help: "same deal") { app = App.new(app.game.seed) }
 }

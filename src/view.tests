@@ -356,7 +356,7 @@ test "any keys can be pressed, and every screen fits" (seed: u32, choices: [u8; 
   _ = render(edit session, edit app)
   for choice in choices {
     events =
-      session.active_events().filter(event => event is not :key(:char('q' | 'n' | 'A'..='M'), _))
+      session.active_events().filter(event => event is not :key(:char('q' | 'n' | 'A'..='Z'), _))
 
     // Half of the keys are Enter or Space, or else few games would get to their end.
     if choice % 2 == 0 {

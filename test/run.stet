@@ -32,7 +32,7 @@ fn main() {
   wait_for(terminal, edit screen, "You don't know yet where Robin can go.")
   terminal.add("\r\r\r".bytes)
   wait_for(terminal, edit screen, "The plan is Haven by day 10.")
-  terminal.add("pg\r".bytes)
+  terminal.add("PG\r".bytes)
   wait_for(terminal, edit screen, "Your mail will go to Gannet.")
 
   // Space waits a day. Enter puts away each of up to seven letters, or at the end starts the
