@@ -4,6 +4,8 @@ A cooperative card game for the terminal. You and Robin, whom the computer plays
 
 Robin proposes only a port that's *near enough*: someone waiting where Robin mails the letter could read it and get there by day 17, with any tickets, and with no fog or storm. Robin can't know where you are, what you hold or what the weather will do, so you may still be unable to make it. Late in a game, Robin may have nothing to propose.
 
+A deal needn't be winnable. The weather, or Robin's first moves, can spoil it whatever you do, and the game doesn't tell you so.
+
     stet build
     tmp/main             # a random deal
     tmp/main --deal 2    # the same tickets and weather each time
@@ -39,7 +41,7 @@ These hold for every deal and every way of playing it. They're about the game it
 - **Robin writes in good faith.** Robin never writes a different plan while able to keep the newest, never proposes a meeting that the tickets couldn't make in clear weather, and cancels only the plan that stands.
 - **Robin proposes only ports that are near enough,** and names a day that leaves time for that letter and that trip. This covers every promise and ask of Robin's, except a promise to come to the port that's already planned. When no plan stands, or Robin is at its port after its day, Robin proposes just if in port with a promise or an ask to play, and able to reach such a port by day 17. Which of those ports Robin picks, and the distances, are only tested.
 - **Robin answers the newest plan,** when in port with the card for it. If its day is still ahead, your ask gets a promise if Robin can keep it, and a plan that Robin can't keep gets a cancel or another letter. If Robin is running late but can reach the port by day 17, Robin promises that same port, even after the meeting's day. That ends once Robin gets there, so a Robin who lands late may not wait. That Robin proposes afresh in place of a plan that's out of reach, the exact day that Robin names, and where the letter is sent, are only tested.
-- **Robin's letters tell where Robin can go.** Each names just the ports that Robin's tickets reached from its postmark as it was written, however long the trip, and that port too. Your traveler goes by the most recently written one that you've read, with the day that it was written, and knows nothing until there's one. No letter of yours carries such a list. Robin may have sailed or drawn a ticket since, so it needn't still be true.
+- **Robin's letters tell where Robin can go.** Each names just the ports that Robin's tickets reached from its postmark as it was written, however long the trip, and that port too. Your traveler goes by the most recently written one that you've read, with the day that it was written, and knows nothing until there's one. No letter of yours carries such a list. It doesn't follow Robin between letters: Robin may have sailed or drawn a ticket since, so it needn't still be true.
 - **A route is the quickest that the tickets buy** in clear weather, and one is found whenever there is one. While you're at sea, where it starts and the day that it gets you there are only tested.
 - **Every move is paid for.** Boarding spends one ticket for a lane on the chart, and writing spends one card of its kind. A legal move is never refused, and a refused one changes nothing. Overnight, a ship lands if it's due, which ends its traveler's address at that port, each traveler draws one ticket on day 12, and nothing else changes but the letters.
 - **No letter is passed over.** Each morning, the last included, begins with the first new letter. The ending comes just when the game is over and no letter is left to open. That Enter goes on to the very next letter, and that no other key skips one, are only tested.

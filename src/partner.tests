@@ -85,6 +85,13 @@ test "it doesn't go to a port that you've called off, or propose it again" {
   expect next_letter(me, 5) is some(draft) and draft.meeting.port != :gannet
 }
 
+test "a missed meeting's port has fallen through only if it wrote of that meeting too" {
+  var me = at_lorne(tickets, [letter_by(:you, 1, :promise, :lorne, 3)])
+  expect next_letter(me, 4)?.meeting.port == :lorne
+  _ = me.write(draft_for(:promise, :lorne, 3, :lorne), 2)
+  expect next_letter(me, 4)?.meeting.port == :marram
+}
+
 test "it sails for your later plan, even if the earlier one came last" {
   older = letter_by(:you, 1, :promise, :jasper, 12)
   newer = letter_by(:you, 2, :promise, :marram, 12)

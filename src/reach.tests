@@ -115,7 +115,6 @@ test "an older letter that comes last changes neither the day nor the ports" {
   expect list_of(app).contains("On day 5, Robin could reach {ports}.")
 }
 
-// This is the open question in NOTES.md.
 test "Robin's sailings don't show in the list, with no letter to bring the news" {
   story = played(2, [], 17).game.story() else panic("the game hasn't ended")
   robin = story[10].partner
