@@ -1,8 +1,6 @@
 // Whole games in which mail is sent on, played by their keys.
 import ./app { App }
-import ./typing { finished, played, screen_of }
-
-fn replay_of(app: App, day: Int) -> Text { screen_of(app, "\r" + "\x1b[C".repeat(day - 1)) }
+import ./typing { finished, played, replay_of, right, screen_of }
 
 // Returns each of the replay's lines that has these words, with its day.
 fn told(ended: App, phrase: Str) -> List<Text> {
@@ -78,7 +76,7 @@ test "mail can be sent ahead, and waits there" {
 }
 
 test "a letter follows Robin" {
-  moves: [(Int, Str); 2] = [(1, "1h\r\x1b[C\x1b[C\x1b[C\x1b[C\rb\rk\r"), (3, "h\r")]
+  moves: [(Int, Str); 2] = [(1, "1h\r{right.repeat(4)}\rb\rk\r"), (3, "h\r")]
   ended = finished(14, moves)
   expect screen_of(ended).contains("at Haven! You meet on day 13.")
   eleventh = replay_of(ended, 11)

@@ -11,6 +11,8 @@ pub fn with_past(game: Game, past: [Page]) -> Game {
   Game { ..game, pages: past + game.pages[past.size..] }
 }
 
+pub fn story_of(game: Game) -> List<Page> { game.story() else panic("the game hasn't ended") }
+
 // What you try on one day. `lane` picks among the lanes out of your port.
 data Move { draft: Draft?, lane: u8?, mail_to: Port? = none }
 
@@ -27,7 +29,7 @@ fn play(take start: Game, moves: [Move]) -> List<Page> {
     game.end_day(neighbor(game.you, move.lane), move.mail_to) catch _ { game.end_day(none) }
   }
 
-  game.story() else panic("a game that has ended has no story")
+  story_of(game)
 }
 
 fn neighbor(you: Traveler, lane: u8?) -> Port? {

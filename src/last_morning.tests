@@ -1,8 +1,9 @@
 // Whole games, played by their keys, that check which letters are opened before the ending.
 import ./app { App }
+import ./game { story_of }
 import ./letters { Day }
 import ./partner
-import ./typing { played, screen_of, type_keys }
+import ./typing { after_typing, left, played, screen_of }
 
 test "a letter of the last morning is opened before the game is lost" {
   app = played(521, [], 17)
@@ -14,7 +15,7 @@ test "a letter of the last morning is opened before the game is lost" {
 }
 
 fn before_meeting() -> App {
-  promise_dunlin = "1d\r{"\x1b[D".repeat(3)}\ra\r\r"
+  promise_dunlin = "1d\r{left.repeat(3)}\ra\r\r"
   played(141, [(1, "1g\r\ra\r\r"), (3, "\r"), (6, promise_dunlin)], 17)
 }
 
@@ -51,7 +52,8 @@ fn letters_opened(edit app: App, style: Style) -> List<(Day, Text)> {
     var screen = screen_of(app)
     while screen.contains("A letter from Robin!") {
       opened.push((app.game.today, screen))
-      screen = type_keys(edit app, "\r")
+      app = after_typing(app, "\r").app
+      screen = screen_of(app)
     }
 
     expect screen.contains("The end of deal") == (app.game.ending() is not none)
@@ -67,7 +69,7 @@ test "the letters that the replay has you read on a day are those that were open
     for style in Style.all {
       var app = App.new(u32(seed))
       opened = letters_opened(edit app, style)
-      for page in app.game.story() else panic("the game hasn't ended") {
+      for page in story_of(app.game) {
         expect page.you.news().size == opened.count(((day, _)) => day <= page.day)
       }
 

@@ -1,23 +1,16 @@
 // Whole games in which Robin's letters tell you where Robin can go, played by their keys.
 import ./app { App }
 import ./chart { Line, Port }
-import ./game
+import ./game { Page, story_of }
 import ./letters
 import ./partner
-import ./typing { played, screen_of }
+import ./typing { after_reading, escape, left, played, right, screen_of }
 
 const unknown = "You don't know yet where Robin can go."
-const right = "\x1b[C"
-
-// Puts away any letters that are open, and then types these keys.
-fn after_reading(app: App, keys: Str) -> Text {
-  unread = if app.mode is :reading(index) { app.game.you.received.size - index } else { 0 }
-  screen_of(app, "\r".repeat(unread) + keys)
-}
 
 // Returns the list of letters as one line, so that a sentence reads the same if it's wrapped.
 fn list_of(app: App) -> Text {
-  after_reading(app, "r").replace("│", "").words().list().join(" ")
+  screen_of(after_reading(app), "r").replace("│", "").words().list().join(" ")
 }
 
 test "until a letter comes, you don't know where Robin can go" {
@@ -34,11 +27,11 @@ test "after the first letter, the list names every port, under your addresses" {
 }
 
 test "the form follows the meeting's port, and leads to a better offer" {
-  app = played(2, [], 4)
-  expect after_reading(app, "1d").contains("On day 1, Robin couldn't reach Dunlin.")
-  expect after_reading(app, "1d{right}{right}").contains("On day 1, Robin could reach Fulmar.")
+  app = after_reading(played(2, [], 4))
+  expect screen_of(app, "1d").contains("On day 1, Robin couldn't reach Dunlin.")
+  expect screen_of(app, "1d{right}{right}").contains("On day 1, Robin could reach Fulmar.")
   for keys in ["", "\r", "\r{right}", "\r\rm", "\r\rd"] {
-    screen = after_reading(app, "1dh{keys}")
+    screen = screen_of(app, "1dh{keys}")
     expect screen.contains("On day 1, Robin could reach Haven.")
       and screen.contains("waits or is sent on.")
   }
@@ -49,16 +42,16 @@ test "the form follows the meeting's port, and leads to a better offer" {
 
 test "a cancel's form says nothing of where Robin can go" {
   app = each(played(2, [], 4), played(2, [(1, "1h\r\r\r ")], 2))
-  screen = after_reading(app, "3")
+  screen = screen_of(after_reading(app), "3")
   expect screen.contains("Don't go to")
   expect not screen.contains("reach") and not screen.contains(unknown)
 }
 
 test "it's only advice, so you can ask for a port that Robin can't reach" {
-  app = played(2, [], 4)
-  discarded = "3\x1b"
-  expect after_reading(app, "{discarded}2d").contains("On day 1, Robin couldn't reach Dunlin.")
-  mailed = after_reading(app, "{discarded}2d\r\r\r")
+  app = after_reading(played(2, [], 4))
+  discarded = "3{escape}"
+  expect screen_of(app, "{discarded}2d").contains("On day 1, Robin couldn't reach Dunlin.")
+  mailed = screen_of(app, "{discarded}2d\r\r\r")
   expect mailed.contains("The plan is Dunlin") and mailed.contains("Ask ×1")
 }
 
@@ -95,14 +88,14 @@ test "the list and the form say when Robin could reach a port, since Robin may h
   third = played(573, [], 3)
   expect list_of(third).contains(unknown) and screen_of(third, "1k").contains(unknown)
 
-  fourth = played(573, [], 4)
+  fourth = after_reading(played(573, [], 4))
   expect list_of(fourth).contains("On day 1, Robin could reach Jasper, Kestrel, Lorne and Marram.")
-  expect after_reading(fourth, "1k").contains("On day 1, Robin could reach Kestrel.")
-  expect after_reading(fourth, "1c").contains("On day 1, Robin couldn't reach Corra.")
+  expect screen_of(fourth, "1k").contains("On day 1, Robin could reach Kestrel.")
+  expect screen_of(fourth, "1c").contains("On day 1, Robin couldn't reach Corra.")
 }
 
 test "an older letter that comes last changes neither the day nor the ports" {
-  moves: [(Int, Str); 3] = [(1, "1g\r\rm\r\r"), (3, "\r"), (6, "1h\r\x1b[D\rm\r\r")]
+  moves: [(Int, Str); 3] = [(1, "1g\r\rm\r\r"), (3, "\r"), (6, "1h\r{left}\rm\r\r")]
   sixth = played(64, moves, 6)
   expect screen_of(sixth).contains("A letter from Robin! Cancel")
   expect list_of(sixth).contains("On day 4, Robin could reach ")
@@ -116,7 +109,7 @@ test "an older letter that comes last changes neither the day nor the ports" {
 }
 
 test "Robin's sailings don't show in the list, with no letter to bring the news" {
-  story = played(2, [], 17).game.story() else panic("the game hasn't ended")
+  story = story_of(played(2, [], 17).game)
   robin = story[10].partner
   expect robin.sent.size == 1 and robin.route_to(:marram) is none
   expect list_of(played(2, [], 12)).contains(first_reach)
@@ -135,7 +128,7 @@ fn model_reach(from: Port, tickets: [Line]) -> Set<Port> {
 }
 
 // A page is written in the evening, so this takes back any ticket that was spent that day.
-fn reach_that_morning(page: game.Page) -> Set<Port> {
+fn reach_that_morning(page: Page) -> Set<Port> {
   match page.partner.place {
     :ashore(port) => model_reach(port, page.partner.tickets)
     :at_sea(voyage) => model_reach(voyage.lane.from, page.partner.tickets + [voyage.lane.line])
@@ -153,7 +146,7 @@ test "in whole games, the list and the form both give Robin's reach on the day t
       app.end_day(partner.next_port(app.game.you, app.game.today), none)
     }
 
-    story = app.game.story() else panic("the game hasn't ended")
+    story = story_of(app.game)
     for morning in mornings {
       (you, list) = (morning.game.you, list_of(morning))
       expect list.contains(unknown) == you.received.is_empty()
@@ -168,7 +161,7 @@ test "in whole games, the list and the form both give Robin's reach on the day t
       if you.card_refusal(:promise, morning.game.today) is not none { continue }
       for port in Port.all {
         verb = if expected.has(port) { "could" } else { "couldn't" }
-        form = after_reading(morning, "1{port.title[..1]}")
+        form = screen_of(after_reading(morning), "1{port.title[..1]}")
         expect form.contains("{as_of} {verb} reach {port.title}.")
           and not form.contains("Robin can")
         forms_compared += 1

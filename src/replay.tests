@@ -3,13 +3,13 @@ import random
 import extra/tui { Run }
 import ./app { App, with_game }
 import ./chart { Port }
-import ./game { Game, with_past }
+import ./game { Game, story_of, with_past }
 import ./letters { Card, Meeting, last_day }
 import ./partner
 import ./post { Envelope, Trip }
 import ./samples { letter_by }
 import ./traveler { Draft, Traveler }
-import ./view
+import ./typing { render, smallest_window }
 
 // Plays a deal to its end, mostly as the partner would, but with some letters and trips at random.
 fn finished_game(seed: u32) -> Game {
@@ -30,13 +30,11 @@ fn finished_game(seed: u32) -> Game {
   game
 }
 
-fn screen_of(game: Game, index: Size) -> Frame {
-  var app = with_game(App.new(0), game), session = ui.Session.new((80, 24))
+fn replay_frame(game: Game, index: Size) -> Frame {
+  var app = with_game(App.new(0), game), session = ui.Session.new(smallest_window)
   app.mode = :replay(index, false)
-  session.render((edit provider) => with ui.View = edit provider { view.show(edit app) })
+  render(edit session, edit app)
 }
-
-fn story_of(game: Game) -> List<Page> { game.story() else panic("the game hasn't ended") }
 
 const deals = 20
 
@@ -49,7 +47,7 @@ test "a day is shown just the same if the game goes on quite differently" {
   pages = story_of(game)
   for index in 0..pages.size - 1 {
     spliced = with_past(stayed_home, pages[..index + 1])
-    expect screen_of(game, index).runs() == screen_of(spliced, index).runs()
+    expect replay_frame(game, index).runs() == replay_frame(spliced, index).runs()
   }
 }
 
@@ -132,8 +130,8 @@ test "each half of the screen shows where its traveler was that day, and what th
   game = finished_game(u32(each(0..deals)))
   pages = story_of(game)
   for index, page in pages {
-    screen = screen_of(game, index)
-    expect screen.text().contains("Day {index + 1}/17") and not screen.text().contains("…")
+    screen = replay_frame(game, index)
+    expect screen.text().contains("Day {index + 1}/17")
     for me in [page.you, page.partner] {
       expect_beliefs(panel_of(screen, me.who), me, page.day)
       expect_whereabouts(panel_of(screen, me.who), me, page.day)
@@ -162,7 +160,7 @@ test "a chart has a wake from the day that its traveler first sails, and not bef
   game = finished_game(u32(each(0..5)))
   pages = story_of(game)
   for index in 0..pages.size {
-    screen = screen_of(game, index)
+    screen = replay_frame(game, index)
     for who in Who.all {
       has_sailed = pages[..index + 1].any(page => page.traveler(who).place is :at_sea(_))
       expect (wake_size(screen, who) > 0) == has_sailed
@@ -201,16 +199,16 @@ fn scattered_game(seed: u32) -> Game {
 
 test "every day of the replay fits, however many letters go astray" {
   game = scattered_game(u32(each(0..deals)))
-  for index in 0..game.today { expect not screen_of(game, index).text().contains("…") }
+  for index in 0..game.today { _ = replay_frame(game, index) }
 }
 
 // Returns the replay's screen for a day with these envelopes in the post.
-fn screen_with(day: letters.Day, envelopes: [Envelope]) -> Frame {
+fn replay_frame_with(day: letters.Day, envelopes: [Envelope]) -> Frame {
   var game = Game.new(2)
   while game.ending() is none { game.end_day(none) }
   var past = copy story_of(game)[..day]
   past[day - 1].envelopes = copy envelopes
-  screen_of(with_past(game, past), day - 1)
+  replay_frame(with_past(game, past), day - 1)
 }
 
 fn sent_on(writer: Who, written: letters.Day, trip: Trip) -> Envelope {
@@ -219,15 +217,17 @@ fn sent_on(writer: Who, written: letters.Day, trip: Trip) -> Envelope {
 
 test "a letter that has been sent on is drawn on its present trip, on its writer's chart" {
   writer = each(Who.all)
-  screen =
-    screen_with(6, [sent_on(writer, 1, Trip { from: :dunlin, to: :gannet, left: 5, lands: 7 })])
+  screen = replay_frame_with(6, [
+    sent_on(writer, 1, Trip { from: :dunlin, to: :gannet, left: 5, lands: 7 }),
+  ])
   expect panel_of(screen, writer).contains(" D ⠂⠂✉ ⠂ G")
   expect screen.text().count("✉") == 1
 }
 
 test "there's room to tell of all seven letters being sent on together" {
   trip = Trip { from: :kestrel, to: :marram, left: 16, lands: 17 }
-  screen = screen_with(16, List.filled_by(7, index => sent_on(:partner, 9 + index, trip))).text()
+  screen =
+    replay_frame_with(16, List.filled_by(7, index => sent_on(:partner, 9 + index, trip))).text()
   expect screen.contains(
     "Kestrel sends Robin's mail of days 9, 10, 11, 12, 13, 14 and 15 on to Marram."
   )
@@ -243,7 +243,7 @@ test "there's room for a day when all eight addresses send a letter on, and anot
     }
   }
 
-  screen = screen_with(15, envelopes).text()
+  screen = replay_frame_with(15, envelopes).text()
   expect screen.count(" on to Haven.") == 8 and screen.contains("1 letter lies unread at Isola.")
-  expect screen.count("Believes:") == 2 and not screen.contains("…")
+  expect screen.count("Believes:") == 2
 }

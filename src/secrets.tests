@@ -2,16 +2,12 @@
 // another deal. Every screen has to be the same in both, down to its colors.
 import random
 import extra/term_ui as ui
-import extra/tui { Event, Run }
+import extra/tui { Event }
 import ./app { App, Mode, with_game }
 import ./chart { Port }
 import ./game { Game, with_you }
 import ./letters { last_day }
-import ./view
-
-fn render(edit session: ui.Session, edit app: App) -> List<List<Run>> {
-  session.render((edit provider) => with ui.View = edit provider { view.show(edit app) }).runs()
-}
+import ./typing { render, smallest_window }
 
 // Returns the same player, on the same day of some other deal. `elsewhere` keeps that deal's game.
 fn twin_of(app: App, edit elsewhere: Game) -> App {
@@ -51,7 +47,7 @@ fn compare_screens(seed: u32, size: (Int, Int)) -> List<(Int, Mode, Port?)> {
   while app.mode is not :ended {
     today = app.game.today
     var twin = twin_of(app, edit elsewhere)
-    expect render(edit session, edit app) == render(edit twin_session, edit twin)
+    expect render(edit session, edit app).runs() == render(edit twin_session, edit twin).runs()
 
     // Within a day, a key has the same effect too, so a refusal gives nothing away.
     while app.game.today == today and app.mode is not :ended {
@@ -65,7 +61,7 @@ fn compare_screens(seed: u32, size: (Int, Int)) -> List<(Int, Mode, Port?)> {
       // So does the key that ends the day, unless the night brings different news or weather.
       is_over = app.mode is :ended or twin.mode is :ended
       has_same_news = app.game.today == today or twin.game.you == app.game.you
-      if has_same_news and not is_over { expect screen == twin_screen }
+      if has_same_news and not is_over { expect screen.runs() == twin_screen.runs() }
     }
   }
 
@@ -74,7 +70,8 @@ fn compare_screens(seed: u32, size: (Int, Int)) -> List<(Int, Mode, Port?)> {
 
 test "on every day and in every mode, the screen shows only what your traveler knows" {
   set_time_limit(120s)
-  compared = List.filled_by(12, seed => compare_screens(u32(seed), (80, 24))).flat_map(each => each)
+  compared =
+    List.filled_by(12, seed => compare_screens(u32(seed), smallest_window)).flat_map(each => each)
   for day in 1..last_day {
     expect compared.any(((on, mode, _)) => on == day and mode is :sailing)
   }
@@ -92,7 +89,10 @@ test "a large window gives nothing away either" {
 
 test "nor do the last morning's letters, before the ending is shown" {
   (seed, day) = each((9, last_day), (16, 11))
-  expect compare_screens(u32(seed), (80, 24)).last() is some((on, :reading(_), _)) and on == day
+  expect compare_screens(u32(seed), smallest_window).last() is some((on, :reading(_), _))
+    and on == day
 }
 
-test "nor does any other deal" (seed: u32) { expect not compare_screens(seed, (80, 24)).is_empty() }
+test "nor does any other deal" (seed: u32) {
+  expect not compare_screens(seed, smallest_window).is_empty()
+}

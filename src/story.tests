@@ -1,5 +1,5 @@
 import ./chart { Port }
-import ./game { Game }
+import ./game { Game, story_of }
 import ./partner
 import ./samples { direct, letter_by }
 import ./traveler { Draft }
@@ -10,7 +10,7 @@ fn crossed_letters(first_address: Port? = none) -> List<Page> {
   game.mail(Draft { card: :promise, meeting: Meeting { port: :haven, day: 10 }, to: :marram })
   game.end_day(:dunlin, first_address)
   while game.ending() is none { game.end_day(partner.next_port(game.you, game.today)) }
-  game.story() else panic("the game hasn't ended")
+  story_of(game)
 }
 
 test "a diary has no hindsight: Robin's belief changes on the day that your letter is read" {
