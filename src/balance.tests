@@ -1,29 +1,19 @@
-// Plays many deals in several styles, to check that writing is what wins. The player who writes
-// borrows the partner's way of thinking.
-import ./game { Game }
-import ./partner
-
-type Style = stays_home | never_writes | writes
+// Plays many deals with each computer player in your seat, to check that writing is what wins.
+import ./app { App }
+import ./players { Player, play_day }
 
 const deals = 200
 
-fn is_won(seed: u32, style: Style) -> Bool {
-  var game = Game.new(seed)
-  while game.ending() is none {
-    if style is :writes and partner.next_letter(game.you, game.today) is some(draft) {
-      game.mail(draft)
-    }
-
-    game.end_day(if style is :stays_home { none } else { partner.next_port(game.you, game.today) })
-  }
-
-  game.ending() is some(:met(_))
+fn is_won(seed: u32, player: Player) -> Bool {
+  var app = App.new(seed)
+  while app.game.ending() is none { play_day(edit app, player) }
+  app.game.ending() is some(:met(_))
 }
 
-fn percent_won(style: Style) -> Int {
+fn percent_won(player: Player) -> Int {
   var wins = 0
   for seed in 0..deals {
-    if is_won(u32(seed), style) { wins += 1 }
+    if is_won(u32(seed), player) { wins += 1 }
   }
 
   100 * wins / deals

@@ -1,6 +1,7 @@
 import codec
 import random
 import sha256
+import ./samples { draft_for }
 import ./story { remarks }
 
 // Puts your traveler into another game, whose secrets they can't know.
@@ -230,7 +231,7 @@ test "fog delays both travelers' letters, by up to two days" {
   var delays = Set<Int>()
   for seed in 0..30 {
     var game = Game.new(u32(seed))
-    game.mail(Draft { card: :ask, meeting: letters.Meeting { port: :haven, day: 9 }, to: :haven })
+    game.mail(draft_for(:ask, :haven, 9, :haven))
     game.end_day(none)
     for envelope in game.pages[0].envelopes.filter(mailed => mailed.letter.writer == who) {
       Letter { written, from, to, .. } = envelope.letter
@@ -255,7 +256,7 @@ test "when fog holds up your first letter, your partner keeps to the second" {
   }
 
   for port in [Port.haven, Port.lorne] {
-    game.mail(Draft { card: :promise, meeting: letters.Meeting { port, day: 15 }, to: :lorne })
+    game.mail(draft_for(:promise, port, 15, :lorne))
     game.end_day(none)
   }
 
@@ -267,7 +268,7 @@ test "when fog holds up your first letter, your partner keeps to the second" {
 test "when fog holds up your second letter, a plan that your partner makes meanwhile overrules it" {
   var game = Game.new(36)
   for (card, port) in [(letters.Card.ask, Port.fulmar), (letters.Card.promise, Port.haven)] {
-    game.mail(Draft { card, meeting: letters.Meeting { port, day: 14 }, to: :brine })
+    game.mail(draft_for(card, port, 14, :brine))
     game.end_day(none)
   }
 
@@ -330,11 +331,7 @@ test "your partner turns to your plan on the day that it reads it, and you meet 
     post: Post.new(),
   }
 
-  game.mail(Draft {
-    card: :promise,
-    meeting: letters.Meeting { port: :haven, day: 15 },
-    to: :lorne,
-  })
+  game.mail(draft_for(:promise, :haven, 15, :lorne))
 
   while game.partner.received.is_empty() { game.end_day(none) }
   expect game.today >= 4 and game.partner.port() == :lorne
@@ -346,7 +343,7 @@ test "your partner turns to your plan on the day that it reads it, and you meet 
 // day 11, when it lands at Gannet, a day's sail away.
 test "your partner still comes to where you're waiting if storms make it miss the day" {
   var game = Game.new(601)
-  game.mail(Draft { card: :ask, meeting: letters.Meeting { port: :haven, day: 10 }, to: :lorne })
+  game.mail(draft_for(:ask, :haven, 10, :lorne))
   while game.today < 11 { game.end_day(partner.next_port(game.you, game.today)) }
   expect game.you.port() == :haven and game.partner.port() == :gannet
   while game.ending() is none { game.end_day(none) }

@@ -2,7 +2,7 @@
 import ./app { App }
 import ./game { story_of }
 import ./letters { Day }
-import ./partner
+import ./players { Player, play_day }
 import ./typing { after_typing, left, played, screen_of }
 
 test "a letter of the last morning is opened before the game is lost" {
@@ -35,20 +35,12 @@ test "q still asks first while a letter of the last morning is open" {
   expect screen_of(each(played(521, [], 17), before_meeting()), "q").contains("Give up on Robin?")
 }
 
-type Style = stays_home | never_writes | writes
-
 // Plays a deal, and puts away each letter that the screen shows. Returns the day and the screen of
 // each.
-fn letters_opened(edit app: App, style: Style) -> List<(Day, Text)> {
+fn letters_opened(edit app: App, player: Player) -> List<(Day, Text)> {
   var opened = List<(Day, Text)>()
   while app.game.ending() is none {
-    if style is :writes and partner.next_letter(app.game.you, app.game.today) is some(draft) {
-      app.mail(draft)
-    }
-
-    sails_to = partner.next_port(app.game.you, app.game.today)
-    app.end_day(if style is :stays_home { none } else { sails_to }, none)
-
+    play_day(edit app, player)
     var screen = screen_of(app)
     while screen.contains("A letter from Robin!") {
       opened.push((app.game.today, screen))
@@ -66,9 +58,9 @@ test "the letters that the replay has you read on a day are those that were open
   set_time_limit(120s)
   var endings_with_letters = Set<Bool>()
   for seed in 0..60 {
-    for style in Style.all {
+    for player in Player.all {
       var app = App.new(u32(seed))
-      opened = letters_opened(edit app, style)
+      opened = letters_opened(edit app, player)
       for page in story_of(app.game) {
         expect page.you.news().size == opened.count(((day, _)) => day <= page.day)
       }

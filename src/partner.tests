@@ -1,5 +1,5 @@
 import ./chart { Line }
-import ./samples { direct, letter_by }
+import ./samples { direct, draft_for, letter_by }
 
 // With these, Lorne is four days from Gannet, and Haven is out of reach.
 const tickets: List<Line> = [:amber, :jade, :jade]
@@ -8,10 +8,6 @@ fn at_lorne(hand: [Line], received: [Letter]) -> Traveler {
   var me = Traveler.new(:partner, :lorne, :alder, hand)
   me.receive(direct(received))
   me
-}
-
-fn draft_for(card: Card, port: Port, day: Day, to: Port) -> Draft {
-  Draft { card, meeting: Meeting { port, day }, to }
 }
 
 test "with one good port, it promises and sets out" {

@@ -3,7 +3,7 @@ import ./app { App }
 import ./chart { Line, Port }
 import ./game { Page, story_of }
 import ./letters
-import ./partner
+import ./players { play_day }
 import ./typing { after_reading, escape, left, played, right, screen_of }
 
 const unknown = "You don't know yet where Robin can go."
@@ -142,8 +142,7 @@ test "in whole games, the list and the form both give Robin's reach on the day t
     var app = App.new(u32(seed)), mornings = List<App>()
     while app.game.ending() is none {
       mornings.push(app)
-      if partner.next_letter(app.game.you, app.game.today) is some(draft) { app.mail(draft) }
-      app.end_day(partner.next_port(app.game.you, app.game.today), none)
+      play_day(edit app, :writes)
     }
 
     story = story_of(app.game)

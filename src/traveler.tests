@@ -1,10 +1,6 @@
-import ./samples { direct, letter_by }
+import ./samples { direct, draft_for, letter_by }
 
 fn at_alder() -> Traveler { Traveler.new(:you, :alder, :lorne, [:jade, :amber]) }
-
-fn draft_for(card: Card, day: Day) -> Draft {
-  Draft { card, meeting: Meeting { port: :gannet, day }, to: :lorne }
-}
 
 test "a voyage spends a ticket, and a storm makes it longer" {
   var you = at_alder()
@@ -38,7 +34,7 @@ test "nobody boards or writes at sea" {
   var you = at_alder()
   you.board(:dunlin, 1, 0)
   expect you.board(:gannet, 2, 0) fails :at_sea
-  expect you.write(draft_for(:ask, 9), 2) fails :at_sea
+  expect you.write(draft_for(:ask, :gannet, 9, :lorne), 2) fails :at_sea
 }
 
 test "a meeting can be kept if the tickets get there by its day" {
@@ -49,12 +45,12 @@ test "a meeting can be kept if the tickets get there by its day" {
 
 test "a letter spends a card, and there's one a day" {
   var you = at_alder()
-  expect you.write(draft_for(:cancel, 9), 1) fails :nothing_to_cancel
-  expect you.write(draft_for(:ask, 1), 1) fails :too_soon
-  expect you.write(draft_for(:ask, 9), 1) == letter_by(:you, 1, :ask, :gannet, 9)
-  expect you.write(draft_for(:promise, 9), 1) fails :written_today
-  _ = you.write(draft_for(:ask, 9), 2)
-  expect you.write(draft_for(:ask, 9), 3) fails :no_card
+  expect you.write(draft_for(:cancel, :gannet, 9, :lorne), 1) fails :nothing_to_cancel
+  expect you.write(draft_for(:ask, :gannet, 1, :lorne), 1) fails :too_soon
+  expect you.write(draft_for(:ask, :gannet, 9, :lorne), 1) == letter_by(:you, 1, :ask, :gannet, 9)
+  expect you.write(draft_for(:promise, :gannet, 9, :lorne), 1) fails :written_today
+  _ = you.write(draft_for(:ask, :gannet, 9, :lorne), 2)
+  expect you.write(draft_for(:ask, :gannet, 9, :lorne), 3) fails :no_card
 }
 
 test "a late letter with old news doesn't change what a traveler believes" {
@@ -68,7 +64,7 @@ test "a late letter with old news doesn't change what a traveler believes" {
 
 fn reach_told(who: Who, home: Port, tickets: [Line], today: Day) -> List<Port>? {
   var me = Traveler.new(who, home, :lorne, tickets)
-  me.write(draft_for(:ask, letters.last_day), today).reach
+  me.write(draft_for(:ask, :gannet, letters.last_day, :lorne), today).reach
 }
 
 test "your partner's letter tells where the tickets reach, however long the trip" {

@@ -2,7 +2,7 @@ import clock
 import ./app { with_game }
 import ./game { Game, with_you }
 import ./luck
-import ./partner
+import ./players { play_day }
 import ./samples { direct, letter_by }
 import ./traveler { Draft, Traveler }
 import ./typing {
@@ -224,8 +224,7 @@ test "the ending comes up on the morning that you meet, and names the port and t
     var app = App.new(u32(seed))
     while app.game.ending() is none {
       expect app.mode is not :ended
-      if partner.next_letter(app.game.you, app.game.today) is some(draft) { app.mail(draft) }
-      app.end_day(partner.next_port(app.game.you, app.game.today), none)
+      play_day(edit app, :writes)
     }
 
     app = after_reading(app)
