@@ -1,6 +1,6 @@
 // Whole games in which mail is sent on, played by their keys.
 import ./app { App }
-import ./typing { finished, played, replay_of, right, screen_of }
+import ./typing { after_reading, finished, played, replay_of, right, screen_of }
 
 // Returns each of the replay's lines that has these words, with its day.
 fn told(ended: App, phrase: Str) -> List<Text> {
@@ -73,6 +73,13 @@ test "mail can be sent ahead, and waits there" {
   expect not replay_of(ended, 5).contains("unread")
   expect replay_of(ended, 6).contains("unread at Gannet.")
   expect replay_of(ended, 7).contains("Reads the letters of days 1, 4 and 5")
+}
+
+test "an address that's chosen late is listed, and is in that day's replay" {
+  moves: [(Int, Str); 1] = [(8, "pg\rd\r")]
+  list = screen_of(after_reading(played(2, moves, 9)), "r")
+  expect list.contains("Your addresses: Alder to Gannet.")
+  expect replay_of(finished(2, moves), 8).contains("Leaves an address: Alder to Gannet")
 }
 
 test "a letter follows Robin" {
