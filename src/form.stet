@@ -11,7 +11,7 @@ import ./words
 // A new meeting starts out this many days ahead, which allows for the mail and a voyage.
 const usual_notice = 9
 
-pub type Blank = port | day | address
+pub type Blank = port | day | destination
 
 pub type Form { pub readonly draft: Draft, pub readonly blank: Blank }
 
@@ -28,11 +28,11 @@ pub fn Form.new(card: Card, you: Traveler, today: Day, course: Port?) -> Form {
     else => Meeting { port: course else here, day: min(today + usual_notice, last_day) }
   }
 
-  Form { draft: Draft { card, meeting, to: you.belief().address }, blank: blanks(card)[0] }
+  Form { draft: Draft { card, meeting, to: you.belief().reply_port }, blank: blanks(card)[0] }
 }
 
 fn blanks(card: Card) -> List<Blank> {
-  if card is :cancel { [:address] } else { Blank.all }
+  if card is :cancel { [:destination] } else { Blank.all }
 }
 
 // Moves to a later or an earlier blank, if there is one.
@@ -43,12 +43,12 @@ pub fn Form.move(edit self, step: Int) {
 }
 
 pub fn Form.selected_port(self) -> Port {
-  if @blank is :address { @draft.to } else { @draft.meeting.port }
+  if @blank is :destination { @draft.to } else { @draft.meeting.port }
 }
 
 // On the day's blank, this changes the meeting's port.
 pub fn Form.choose_port(edit self, port: Port) {
-  if @blank is :address { @draft.to = port } else { @draft.meeting.port = port }
+  if @blank is :destination { @draft.to = port } else { @draft.meeting.port = port }
 }
 
 // Changes the blank to the next or the previous choice.
@@ -75,7 +75,7 @@ pub fn show(form: Form, you: Traveler, today: Day) {
     Run { text: " by day " },
     blank_run(form, :day, "{meeting.day}"),
     Run { text: "{ending}   Mail it to " },
-    blank_run(form, :address, to.title),
+    blank_run(form, :destination, to.title),
   ]
 
   ink = Style { color: sheet.traveler_color(:you) }

@@ -50,7 +50,7 @@ pub fn next_letter(me: Traveler, today: Day) -> Draft? uses nothing {
     has_card = me.card_refusal(:promise, today) is none or me.card_refusal(:ask, today) is none
     has_port = any port in Port.all {
       me.can_keep(Meeting { port, day: last_day }, today)
-        and soonest_arrival(here, me.belief().address, port, today) <= last_day
+        and soonest_arrival(here, me.belief().reply_port, port, today) <= last_day
     }
 
     (result is some(draft) and is_proposal(me, draft, today)) == (has_card and has_port)
@@ -86,10 +86,10 @@ spec fn is_proposal(me: Traveler, draft: Draft, today: Day) -> Bool {
   draft.card is :ask or (draft.card is :promise and (not is_planned or is_stood_up(me, today)))
 }
 
-// The first day that someone waiting at `address` could be at `port`, after reading a letter that's
-// mailed from `here` today. They have every ticket, and there's no fog or storm.
-spec fn soonest_arrival(here: Port, address: Port, port: Port, today: Day) -> Int {
-  today + post.mail_days(here, address) + chart.distance(address, port)
+// The first day that someone waiting at `reply_port` could be at `port`, after reading a letter
+// that's mailed from `here` today. They have every ticket, and there's no fog or storm.
+spec fn soonest_arrival(here: Port, reply_port: Port, port: Port, today: Day) -> Int {
+  today + post.mail_days(here, reply_port) + chart.distance(reply_port, port)
 }
 
 // Returns the neighboring port to sail for today, or none to stay.
@@ -130,7 +130,7 @@ fn can_play(me: Traveler, card: Card, today: Day) -> Bool { me.card_refusal(card
 fn acceptance(me: Traveler, plan: Letter, today: Day) -> Draft? {
   is_asked = plan.writer != me.who and plan.card is :ask and plan.meeting.day > today
   if not is_asked or not can_play(me, :promise, today) { return none }
-  Draft { card: :promise, meeting: plan.meeting, to: me.belief().address }
+  Draft { card: :promise, meeting: plan.meeting, to: me.belief().reply_port }
 }
 
 // If the tickets reach the port but not in time, it promises the same port on a later day.
@@ -138,20 +138,20 @@ fn postponement(me: Traveler, plan: Letter, today: Day) -> Draft? {
   arrival = try me.arrival(plan.meeting.port, today)
   if arrival > last_day or not can_play(me, :promise, today) { return none }
   meeting = Meeting { port: plan.meeting.port, day: day_with_slack(arrival) }
-  Draft { card: :promise, meeting, to: me.belief().address }
+  Draft { card: :promise, meeting, to: me.belief().reply_port }
 }
 
 // Once a meeting's day has come, it's too late to call it off.
 fn apology(me: Traveler, plan: Letter, today: Day) -> Draft? {
   if plan.meeting.day <= today or not can_play(me, :cancel, today) { return none }
-  Draft { card: :cancel, meeting: plan.meeting, to: me.belief().address }
+  Draft { card: :cancel, meeting: plan.meeting, to: me.belief().reply_port }
 }
 
 fn proposal(me: Traveler, here: Port, today: Day) -> Draft? {
-  address = me.belief().address
-  mail_days = post.mail_days(here, address)
+  reply_port = me.belief().reply_port
+  mail_days = post.mail_days(here, reply_port)
   choices = Port.all.filter(port => {
-    is_near_enough = today + mail_days + chart.distance(address, port) <= last_day
+    is_near_enough = today + mail_days + chart.distance(reply_port, port) <= last_day
     is_near_enough and me.can_keep(Meeting { port, day: last_day }, today)
   })
 
@@ -159,7 +159,7 @@ fn proposal(me: Traveler, here: Port, today: Day) -> Draft? {
 
   // It's worth waiting for an answer only with tickets that could suit a different one.
   has_alternative = choices.any(other => {
-    other != port and chart.distance(address, other) <= chart.distance(address, port)
+    other != port and chart.distance(reply_port, other) <= chart.distance(reply_port, port)
   })
 
   preferred: [Card; 2] = if has_alternative { [:ask, :promise] } else { [:promise, :ask] }
@@ -167,16 +167,16 @@ fn proposal(me: Traveler, here: Port, today: Day) -> Draft? {
 
   answer_days = if card is :ask { 2 * mail_days } else { 0 }
   my_arrival = today + answer_days + sailing_days(me, port)
-  their_arrival = today + mail_days + chart.distance(address, port)
+  their_arrival = today + mail_days + chart.distance(reply_port, port)
   meeting = Meeting { port, day: day_with_slack(max(my_arrival, their_arrival)) }
-  Draft { card, meeting, to: address }
+  Draft { card, meeting, to: reply_port }
 }
 
 // Ranks a port that the tickets reach, and the least is the best. The first proposal splits the
 // distance. Later ones go as far as they can, since the sweetheart's tickets may be spent by then.
 fn drawbacks(me: Traveler, port: Port, today: Day) -> (Bool, Int, Int) {
   mine = sailing_days(me, port)
-  theirs = chart.distance(me.belief().address, port)
+  theirs = chart.distance(me.belief().reply_port, port)
   if me.letters().is_empty() { return (false, max(mine, theirs), theirs) }
   (has_fallen_through(me, port, today), theirs, mine)
 }

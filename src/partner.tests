@@ -117,9 +117,10 @@ test "with nothing near enough, it still cancels, and still heads for a plan as 
 
 // A deal depends on the first proposal.
 test "no port is too far on day 1" {
-  for address in Port.all {
-    slowest_mail = Port.all.map(here => post.mail_days(here, address)).max() else panic("no ports")
-    expect Port.all.all(port => 1 + slowest_mail + chart.distance(address, port) <= last_day)
+  for reply_port in Port.all {
+    slowest_mail =
+      Port.all.map(here => post.mail_days(here, reply_port)).max() else panic("no ports")
+    expect Port.all.all(port => 1 + slowest_mail + chart.distance(reply_port, port) <= last_day)
   }
 }
 

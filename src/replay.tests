@@ -17,7 +17,7 @@ fn finished_game(seed: u32) -> Game {
   while game.ending() is none {
     port = Port.all[rng.below(Port.all.size)]
     meeting = Meeting { port, day: min(game.today + 1 + rng.below(8), last_day) }
-    whim = Draft { card: Card.all[rng.below(3)], meeting, to: game.you.belief().address }
+    whim = Draft { card: Card.all[rng.below(3)], meeting, to: game.you.belief().reply_port }
     draft = if rng.below(4) == 0 { whim } else { partner.next_letter(game.you, game.today) }
     if draft is some(chosen) {
       game.mail(chosen) catch _ {}
@@ -63,7 +63,7 @@ fn initial(port: Port) -> Str { port.title[..1] }
 
 // The panel has to agree with what this traveler knew that evening, in its words and on its chart.
 fn expect_beliefs(panel: Str, me: Traveler, day: Int) {
-  (plan, address) = (me.plan(), me.belief().address)
+  (plan, reply_port) = (me.plan(), me.belief().reply_port)
   expect panel.contains(match plan {
     :unmade => "Believes: there's no plan yet"
     :called_off(off) => "Believes: {off.meeting.port.title} is off"
@@ -72,8 +72,8 @@ fn expect_beliefs(panel: Str, me: Traveler, day: Int) {
   })
 
   other = if me.who is :you { "Robin" } else { "you" }
-  expect panel.contains("Expects mail to find {other} at {address.title}")
-  expect panel.count("?") == 1 and panel.replace("♥", "").contains("{initial(address)}?")
+  expect panel.contains("Expects mail to find {other} at {reply_port.title}")
+  expect panel.count("?") == 1 and panel.replace("♥", "").contains("{initial(reply_port)}?")
   if plan is :standing(newest) {
     expect panel.count("♥") == 1 and panel.contains("{initial(newest.meeting.port)}♥")
   } else {
@@ -183,12 +183,12 @@ test "those games have both endings, and every kind of belief" {
 // Plays every card as soon as it can, each to a port of its own, to give the replay the most to
 // say.
 fn scattered_game(seed: u32) -> Game {
-  var game = Game.new(seed), rng = random.new(seed), addresses = copy Port.all
-  rng.shuffle(edit addresses)
+  var game = Game.new(seed), rng = random.new(seed), destinations = copy Port.all
+  rng.shuffle(edit destinations)
   while game.ending() is none {
     meeting = Meeting { port: Port.all[rng.below(Port.all.size)], day: last_day }
     for card in Card.all.reversed() {
-      game.mail(Draft { card, meeting, to: addresses[game.you.sent.size] }) catch _ {}
+      game.mail(Draft { card, meeting, to: destinations[game.you.sent.size] }) catch _ {}
     }
 
     game.end_day(partner.next_port(game.you, game.today))

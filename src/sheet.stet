@@ -143,14 +143,14 @@ pub fn draw_traveler(edit frame: Frame, who: Who, place: Place, today: Int) {
   }
 }
 
-// Marks the planned meeting with a heart, and the sweetheart's address with a question mark.
+// Marks the planned meeting with a heart, and where to write to with a question mark.
 pub fn draw_belief(edit frame: Frame, who: Who, belief: Belief) {
   style = Style { color: traveler_color(who.other()), bold: true }
   meeting_port: Port? = if belief.plan is :standing(plan) { plan.meeting.port } else { none }
   for port in Port.all {
     (column, row) = label_start(frame, port)
     heart = if meeting_port == port { "♥" } else { "" }
-    question = if belief.address == port { "?" } else { "" }
+    question = if belief.reply_port == port { "?" } else { "" }
     frame.put(column + label(frame, port).size, row, heart + question, style)
   }
 }

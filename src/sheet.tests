@@ -27,7 +27,7 @@ test "a narrow chart has initials" {
 test "a traveler and their beliefs are marked beside the ports" {
   var frame = whole_chart((80, 13))
   plan = letter_by(:partner, 1, :promise, :haven, 9)
-  draw_belief(edit frame, :you, Belief { plan: :standing(plan), address: :marram })
+  draw_belief(edit frame, :you, Belief { plan: :standing(plan), reply_port: :marram })
   draw_traveler(edit frame, :you, :ashore(:alder), 1)
   expect ["@Alder", "Haven♥", "Marram?"].all(mark => frame.text().contains(mark))
 }
@@ -44,7 +44,7 @@ test "a ship never hides the port that it's near, or that port's marks" {
   for port in Port.all {
     var marked = whole_chart(size)
     plan = letter_by(:partner, 1, :promise, port, 9)
-    draw_belief(edit marked, :you, Belief { plan: :standing(plan), address: port })
+    draw_belief(edit marked, :you, Belief { plan: :standing(plan), reply_port: port })
     for lane in chart.lanes_from(port) {
       for heading in [lane, Lane { ..lane, from: lane.to, to: port }] {
         voyage = Voyage { lane: heading, left: 1, storm }

@@ -30,7 +30,7 @@ pub fn diary(pages: [Page], index: Size, who: Who) -> List<Text> {
   var lines: List<Text> = [
     movement(me, page.day),
     "Believes: {believed_plan(belief.plan, page.day)}",
-    "Expects mail to find {other} at {belief.address.title}",
+    "Expects mail to find {other} at {belief.reply_port.title}",
   ]
 
   already_read = if index == 0 { 0 } else { pages[index - 1].traveler(who).received.size }

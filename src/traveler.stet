@@ -18,7 +18,7 @@ pub type Place = ashore(Port) | at_sea(Voyage)
 pub data Draft { card: Card, meeting: Meeting, to: Port }
 
 // What a traveler makes of their letters: the plan, and where a letter should find the other one.
-pub data Belief { plan: Plan, address: Port }
+pub data Belief { plan: Plan, reply_port: Port }
 
 // Where a traveler's sweetheart could go on one day. They may have sailed or drawn a ticket since,
 // which the traveler has no way to know.
@@ -107,8 +107,8 @@ pub fn Traveler.sweethearts_reach(self) -> Reach? {
 pub fn Traveler.belief(self) -> Belief {
   claim result.plan == @plan()
 
-  address = @latest_news().map(letter => letter.reply_port()) else @sweethearts_home
-  Belief { plan: @plan(), address }
+  reply_port = @latest_news().map(letter => letter.reply_port()) else @sweethearts_home
+  Belief { plan: @plan(), reply_port }
 }
 
 // Returns the quickest route from this port, or from the next one if the traveler is at sea.

@@ -55,11 +55,11 @@ test "a letter spends a card, and there's one a day" {
 
 test "a late letter with old news doesn't change what a traveler believes" {
   var you = at_alder()
-  expect you.belief() == Belief { plan: :unmade, address: :lorne }
+  expect you.belief() == Belief { plan: :unmade, reply_port: :lorne }
   newer = letter_by(:partner, 3, :promise, :haven, 9)
   you.receive(direct([newer]))
   you.receive(direct([letter_by(:partner, 1, :promise, :fulmar, 9)]))
-  expect you.belief() == Belief { plan: :standing(newer), address: :haven }
+  expect you.belief() == Belief { plan: :standing(newer), reply_port: :haven }
 }
 
 fn reach_told(who: Who, home: Port, tickets: [Line], today: Day) -> List<Port>? {

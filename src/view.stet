@@ -170,7 +170,7 @@ fn writing(edit app: App, take start: Form) {
   rows = if letter.draft.card is :cancel { desk_rows } else { desk_rows + 1 }
   desk(rows, () => form.show(letter, you, today))
 
-  is_last = letter.blank is :address
+  is_last = letter.blank is :destination
   if ui.is_pressed(:enter, help: if is_last { "mail it" } else { "next" }) {
     if is_last { return app.mail(letter.draft) }
     letter.move(1)

@@ -363,7 +363,7 @@ test "with Caps Lock on, S starts the same deal again, and N a new one" {
 }
 
 test "on every screen, every letter does the same in either case" {
-  // These lead to each mode, to the sea, to a form's address and to the question about quitting.
+  // These lead to each mode, to the sea, to a form's last blank and to the question about quitting.
   keys = each(
     "",
     " ",
