@@ -249,5 +249,5 @@ fn forward_mail(reader: Traveler, edit mail: Post, today: Day, fog: post.Fog) {
     }
   }
 
-  mail.send_on(reader.who, reader.forwardings, today, fog)
+  mail.send_on(reader.who, reader.addresses, today, fog)
 }

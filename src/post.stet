@@ -20,12 +20,12 @@ pub fn mail_days(from: Port, to: Port) -> Int {
   max(chart.distance(from, to).ceil_div(mail_speed), 1)
 }
 
-// An address that a traveler leaves on sailing, so that their mail is sent on from that port.
-pub data Forwarding { from: Port, to: Port }
+// A traveler leaves this on sailing, so that their mail is sent on from that port.
+pub data Address { from: Port, to: Port }
 
-pub spec fn is_one_a_port(forwardings: [Forwarding]) -> Bool {
-  every a in forwardings {
-    every b in forwardings {
+pub spec fn is_one_a_port(addresses: [Address]) -> Bool {
+  every a in addresses {
+    every b in addresses {
       if a.from == b.from { a == b }
     }
   }
@@ -104,20 +104,14 @@ pub fn Post.collect(edit self, reader: Who, port: Port, today: Day) -> List<Deli
 
 // Sends on all that has landed for this reader where they've left an address. `fog` is the
 // writer's.
-pub fn Post.send_on(edit self, reader: Who, forwardings: [Forwarding], today: Day, fog: Fog) {
-  @envelopes = @envelopes.map(envelope => envelope.forwarded(reader, forwardings, today, fog))
+pub fn Post.send_on(edit self, reader: Who, addresses: [Address], today: Day, fog: Fog) {
+  @envelopes = @envelopes.map(envelope => envelope.forwarded(reader, addresses, today, fog))
 }
 
 // Returns the envelope on its next trip, or as it is if none of these addresses applies to it.
-fn Envelope.forwarded(
-  self,
-  reader: Who,
-  forwardings: [Forwarding],
-  today: Day,
-  fog: Fog,
-) -> Envelope {
-  forwarding = forwardings.first_where(each => @is_waiting_for(reader, each.from, today))
-  Forwarding { from, to } = forwarding else return self
+fn Envelope.forwarded(self, reader: Who, addresses: [Address], today: Day, fog: Fog) -> Envelope {
+  address = addresses.first_where(each => @is_waiting_for(reader, each.from, today))
+  Address { from, to } = address else return self
   Envelope {
     letter: @letter,
     sent_on_by: @sent_on_by + [from],

@@ -24,7 +24,7 @@ test "fog lets a later letter overtake an earlier one" {
   expect post.collect(:partner, :lorne, 6) == direct([first])
 }
 
-const lorne_to_haven = Forwarding { from: :lorne, to: :haven }
+const lorne_to_haven = Address { from: :lorne, to: :haven }
 
 test "a letter that's sent on is collected only at the end of its new trip" {
   letter = letter_by(:you, 1, :ask, :haven, 9)
@@ -42,6 +42,6 @@ test "a letter isn't sent on before it lands, by its writer's address, or by ano
   var post = Post.new()
   post.mail(letter_by(:you, 1, :ask, :haven, 9), 0)
   before = copy post
-  post.send_on(reader, [Forwarding { from, to: :haven }], today, 0)
+  post.send_on(reader, [Address { from, to: :haven }], today, 0)
   expect post == before
 }

@@ -4,7 +4,7 @@
 import ./chart { Line, Port }
 import ./letters { Day, Letter }
 import ./partner
-import ./post { Delivery, Envelope, Fog, Forwarding, Trip }
+import ./post { Address, Delivery, Envelope, Fog, Trip }
 import ./traveler { Draft, Place, Storm, Traveler }
 
 // Returns the traveler after boarding for a port, or as they were if there's none.
@@ -80,7 +80,7 @@ pub spec fn are_together(envelope: Envelope, reader: Traveler, today: Int) -> Bo
 pub spec fn is_at_an_address(envelope: Envelope, reader: Traveler, today: Int) -> Bool {
   envelope.letter.writer != reader.who
     and envelope.trip.lands <= today
-    and any forwarding in reader.forwardings { forwarding.from == envelope.trip.to }
+    and any address in reader.addresses { address.from == envelope.trip.to }
 }
 
 // The same letter leaves today, from where it landed, for the address that its reader left there.
@@ -94,7 +94,7 @@ pub spec fn is_sent_on(
   after.letter == before.letter
     and after.sent_on_by == before.sent_on_by + [before.trip.to]
     and after.trip.from == before.trip.to
-    and reader.forwardings.has(Forwarding { from: after.trip.from, to: after.trip.to })
+    and reader.addresses.has(Address { from: after.trip.from, to: after.trip.to })
     and leaves_on(after.trip, today, fog)
 }
 
@@ -135,7 +135,7 @@ pub spec fn is_next_morning(before: Traveler, after: Traveler, today: Int, drawn
     and after.place == place_next_morning(before.place, today)
     and after.tickets
       == (if drawn is some(line) { before.tickets + [line] } else { before.tickets })
-    and after.forwardings == before.forwardings.filter(each => after.place != :ashore(each.from))
+    and after.addresses == before.addresses.filter(each => after.place != :ashore(each.from))
     and after.cards == before.cards
     and after.sent == before.sent
     and before.received.is_prefix_of(after.received)

@@ -41,8 +41,8 @@ pub fn diary(pages: [Page], index: Size, who: Who) -> List<Text> {
   }
 
   if me.place is :at_sea(voyage) and voyage.left == page.day {
-    lines.push(match me.forwardings.first_where(each => each.from == voyage.lane.from) {
-      some(forwarding) => "Leaves an address: {words.address(forwarding)}"
+    lines.push(match me.addresses.first_where(each => each.from == voyage.lane.from) {
+      some(address) => "Leaves an address: {words.from_and_to(address)}"
       none => "Has mail held at {voyage.lane.from.title}"
     })
   }

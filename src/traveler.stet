@@ -1,7 +1,7 @@
 // One traveler's hand, position, letters and addresses, which is all that the traveler knows.
 import ./chart { Lane, Line, Port, Route }
 import ./letters { Card, Day, Letter, Meeting, Plan, Who }
-import ./post { Delivery, Forwarding }
+import ./post { Address, Delivery }
 
 pub const writing_case: List<Card> = [:promise, :promise, :promise, :ask, :ask, :cancel, :cancel]
 
@@ -42,7 +42,7 @@ pub type Traveler {
   pub readonly sent: List<Letter> = [],
   pub readonly received: List<Delivery> = [],
   // The addresses that still stand, with the oldest first.
-  pub readonly forwardings: List<Forwarding> = [],
+  pub readonly addresses: List<Address> = [],
 }
   claim every letter in @sent { letter.writer == @who }
   claim letters.is_one_a_day(@sent)
@@ -57,8 +57,8 @@ pub type Traveler {
   }
 
   // No address takes mail away from the port that its traveler is in, and no port has two.
-  claim every forwarding in @forwardings { @place != :ashore(forwarding.from) }
-  claim post.is_one_a_port(@forwardings)
+  claim every address in @addresses { @place != :ashore(address.from) }
+  claim post.is_one_a_port(@addresses)
 
 pub fn Traveler.new(who: Who, home: Port, sweethearts_home: Port, tickets: [Line]) -> Traveler {
   Traveler { who, sweethearts_home, place: :ashore(home), tickets: copy tickets }
@@ -231,9 +231,9 @@ pub fn Traveler.board(edit self, to: Port, today: Day, storm: Storm, mail_to: Po
   // It leaves just the address that was asked for, and changes no other.
   claim if succeeds and old @place is :ashore(from) {
     if mail_to == from {
-      @forwardings == old @forwardings
+      @addresses == old @addresses
     } else {
-      @forwardings == old @forwardings + [Forwarding { from, to: mail_to else to }]
+      @addresses == old @addresses + [Address { from, to: mail_to else to }]
     }
   }
 
@@ -241,7 +241,7 @@ pub fn Traveler.board(edit self, to: Port, today: Day, storm: Storm, mail_to: Po
     ..old self,
     place: @place,
     tickets: @tickets,
-    forwardings: @forwardings,
+    addresses: @addresses,
   })
 
   claim succeeds == (old self).may_board(to)
@@ -261,9 +261,7 @@ pub fn Traveler.board(edit self, to: Port, today: Day, storm: Storm, mail_to: Po
   ticket = @tickets.find(lane.line) else fail Refusal.no_ticket
   _ = @tickets.remove(ticket)
   @place = :at_sea(Voyage { lane, left: today, storm })
-  if mail_to != here {
-    @forwardings.push(Forwarding { from: here, to: mail_to else to })
-  }
+  if mail_to != here { @addresses.push(Address { from: here, to: mail_to else to }) }
 }
 
 // An address lapses when its traveler lands at the port where it was left.
@@ -271,7 +269,7 @@ pub fn Traveler.land_if_due(edit self, today: Day) {
   if @place is :at_sea(voyage) and voyage.lands() <= today {
     port = voyage.lane.to
     @place = :ashore(port)
-    @forwardings.retain(forwarding => forwarding.from != port)
+    @addresses.retain(address => address.from != port)
   }
 }
 

@@ -14,15 +14,15 @@ test "a voyage spends a ticket, and a storm makes it longer" {
 
 test "an address stands from the day of sailing until its traveler lands there again" {
   var you = Traveler.new(each(Who.all), :alder, :lorne, [:jade, :jade])
-  (out, back) = (Forwarding { from: :alder, to: :dunlin }, Forwarding { from: :dunlin, to: :alder })
+  (out, back) = (Address { from: :alder, to: :dunlin }, Address { from: :dunlin, to: :alder })
   you.board(:dunlin, 1, 0)
-  expect you.forwardings == [out]
+  expect you.addresses == [out]
   you.land_if_due(3)
   you.board(:alder, 3, 1)
   you.land_if_due(5)
-  expect you.forwardings == [out, back]
+  expect you.addresses == [out, back]
   you.land_if_due(6)
-  expect you.forwardings == [back]
+  expect you.addresses == [back]
 }
 
 test "a ship needs a lane, and a ticket for its line" {

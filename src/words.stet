@@ -2,7 +2,7 @@
 import ./chart { Lane, Port }
 import ./letters { Card, Day, Letter, Meeting, Plan, Who }
 import ./luck
-import ./post { Forwarding }
+import ./post { Address }
 import ./traveler { Reach, Traveler, Voyage }
 
 pub const title = "Letters That Cross at Sea"
@@ -46,13 +46,11 @@ pub fn next_address(here: Port, mail_to: Port?) -> Text {
 }
 
 pub fn addresses(you: Traveler) -> Text {
-  if you.forwardings.is_empty() { return "You have no forwarding addresses." }
-  "Your addresses: {you.forwardings.map(forwarding => address(forwarding)).join(", ")}."
+  if you.addresses.is_empty() { return "You have no forwarding addresses." }
+  "Your addresses: {you.addresses.map(address => from_and_to(address)).join(", ")}."
 }
 
-pub fn address(forwarding: Forwarding) -> Text {
-  "{forwarding.from.title} to {forwarding.to.title}"
-}
+pub fn from_and_to(address: Address) -> Text { "{address.from.title} to {address.to.title}" }
 
 const reach_is_unknown = "You don't know yet where {partner_name} can go."
 
