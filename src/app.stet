@@ -2,7 +2,7 @@
 import ./chart { Port }
 import ./form { Form }
 import ./game { Game }
-import ./traveler { Draft, Refusal }
+import ./traveler { AddressChoice, Draft, Refusal }
 
 // Each mode has its own keys.
 pub type Mode =
@@ -10,7 +10,7 @@ pub type Mode =
   | sailing
   | reading(index: Size)  // The index is a position among the letters that you've received.
   | writing(Form)
-  | addressing(Port)
+  | choosing_address(picked: Port)
   | postbag
   | ended
   | replay(index: Size, is_playing: Bool)
@@ -20,12 +20,14 @@ pub type App {
   pub mode: Mode = :sailing,
   // The port that you've plotted a course for.
   pub course: Port? = none,
-  // The address that you've chosen for your next sailing, in place of the usual one.
-  pub mail_to: Port? = none,
+  // This is for your next sailing only.
+  pub readonly address_choice: AddressChoice = :next_port,
   // Why the last key did nothing, if it was refused.
   pub refusal: Refusal? = none,
   pub is_confirming_quit: Bool = false,
 }
+  // No port is asked to send mail on to itself.
+  claim if @address_choice is :send_to(port) { @game.you.place is :ashore(here) and here != port }
 
 // Deals are chosen from this many, so that their numbers are easy to pass on.
 const random_deals = 1_000_000
@@ -34,9 +36,21 @@ pub fn random_deal() -> u32 { u32(Random.below(random_deals)) }
 
 pub fn App.new(seed: u32) -> App { App { game: Game.new(seed) } }
 
-// Returns where your mail will go if you sail, unless that depends on a course not yet plotted.
-pub fn App.next_address(self) -> Port? {
-  if @mail_to is some(chosen) { return chosen }
+pub fn App.choose_address(edit self, picked: Port) {
+  claim @address_choice == if @game.you.place == :ashore(picked) { :hold } else { :send_to(picked) }
+
+  here = @game.you.port() else panic("a traveler at sea is choosing an address")
+  @address_choice = AddressChoice.of_pick(picked, here)
+  @mode = :sailing
+}
+
+// Returns your choice of address, with the next port named if your course gives it.
+pub fn App.next_address(self) -> AddressChoice {
+  if @address_choice is :next_port and @next_port() is some(port) { return :send_to(port) }
+  @address_choice
+}
+
+fn App.next_port(self) -> Port? {
   route = try @game.you.route_to(try @course)
   route.legs.first()?.to
 }
@@ -59,11 +73,12 @@ pub fn App.end_day(edit self, sails_to: Port?, course: Port?) {
   claim if succeeds { @is_next_after_reading(old @game.you.received.size) }
 
   // A choice of address lasts until you sail, and no longer.
-  claim @mail_to == if succeeds and sails_to is not none { none } else { old @mail_to }
+  claim @address_choice
+    == if succeeds and sails_to is not none { :next_port } else { old @address_choice }
 
   first_unread = @game.you.received.size
-  @game.end_day(sails_to, @mail_to)
-  if sails_to is not none { @mail_to = none }
+  @game.end_day(sails_to, @address_choice)
+  if sails_to is not none { @address_choice = :next_port }
   has_news = first_unread < @game.you.received.size
   @course = if has_news or @game.you.port() == course { none } else { course }
   @read_from(first_unread)

@@ -7,7 +7,7 @@ import ./luck
 import ./partner
 import ./post { Envelope, Post }
 import ./rules { are_together, is_accounted_for, is_delivered, is_mailed, is_next_morning }
-import ./traveler { Draft, Traveler }
+import ./traveler { AddressChoice, Draft, Traveler }
 
 pub type Ending = met(Port) | missed
 
@@ -103,8 +103,7 @@ pub fn Game.mail(edit self, draft: Draft) {
 }
 
 // Sails for a neighboring port, or with none stays put or sails on. Then the next day begins.
-// `mail_to` is the address that you leave if you sail, or none for the usual one.
-pub fn Game.end_day(edit self, sails_to: Port?, mail_to: Port? = none) {
+pub fn Game.end_day(edit self, sails_to: Port?, address_choice: AddressChoice = :next_port) {
   require @ending() is none
   claim if fails { identical(self, old self) }
   claim fails == (sails_to is some(port) and not (old @you).may_board(port))
@@ -121,7 +120,7 @@ pub fn Game.end_day(edit self, sails_to: Port?, mail_to: Port? = none) {
 
   claim if succeeds {
     storm = luck.fortune(@seed, :you, old @today).storm
-    @evening().you == rules.after_sailing(old @you, sails_to, old @today, storm, mail_to)
+    @evening().you == rules.after_sailing(old @you, sails_to, old @today, storm, address_choice)
   }
 
   claim if succeeds {
@@ -173,7 +172,7 @@ pub fn Game.end_day(edit self, sails_to: Port?, mail_to: Port? = none) {
   }
 
   if sails_to is some(port) {
-    @you.board(port, @today, luck.fortune(@seed, :you, @today).storm, mail_to)
+    @you.board(port, @today, luck.fortune(@seed, :you, @today).storm, address_choice)
   }
 
   play_partner(edit @partner, edit @post, @today, luck.fortune(@seed, :partner, @today))

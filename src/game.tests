@@ -14,8 +14,9 @@ pub fn with_past(game: Game, past: [Page]) -> Game {
 
 pub fn story_of(game: Game) -> List<Page> { game.story() else panic("the game hasn't ended") }
 
-// What you try on one day. `lane` picks among the lanes out of your port.
-data Move { draft: Draft?, lane: u8?, mail_to: Port? = none }
+// What you try on one day. `lane` picks among the lanes out of your port, and `address` is the port
+// that you pick for your mail.
+data Move { draft: Draft?, lane: u8?, address: Port? = none }
 
 // Plays these moves, skipping any that's refused, and then waits for the game to end.
 fn play(take start: Game, moves: [Move]) -> List<Page> {
@@ -27,7 +28,9 @@ fn play(take start: Game, moves: [Move]) -> List<Page> {
       game.mail(draft) catch _ {}
     }
 
-    game.end_day(neighbor(game.you, move.lane), move.mail_to) catch _ { game.end_day(none) }
+    game.end_day(neighbor(game.you, move.lane), address_choice(game.you, move.address)) catch _ {
+      game.end_day(none)
+    }
   }
 
   story_of(game)
@@ -36,6 +39,11 @@ fn play(take start: Game, moves: [Move]) -> List<Page> {
 fn neighbor(you: Traveler, lane: u8?) -> Port? {
   lanes = chart.lanes_from(try you.port())
   lanes[(try lane) % lanes.size].to
+}
+
+fn address_choice(you: Traveler, picked: Port?) -> AddressChoice {
+  (some(port), some(here)) = (picked, you.port()) else return :next_port
+  AddressChoice.of_pick(port, here)
 }
 
 // A page is written after the ships are boarded, so this looks back to the morning.
@@ -67,7 +75,7 @@ fn model_address(story: [Page], moves: [Move], who: Who, port: Port, day: Int) -
   last_visit = try story[..day].last_where(page => morning_port(page, who) == port)
   if last_visit.day == day { return none }
   :at_sea(voyage) = last_visit.traveler(who).place else panic("they left without sailing")
-  chosen = if who is :you { moves[last_visit.day - 1].mail_to } else { none }
+  chosen = if who is :you { moves[last_visit.day - 1].address } else { none }
   if chosen == port { none } else { chosen else voyage.lane.to }
 }
 
@@ -139,7 +147,7 @@ fn busy_moves(seed: u32) -> List<Move> {
     draft = Draft { card: letters.Card.all[rng.below(3)], meeting, to }
 
     // Half of the addresses are the usual ones.
-    Move { draft, lane: u8(rng.below(256)), mail_to: Port.all.get(rng.below(2 * Port.all.size)) }
+    Move { draft, lane: u8(rng.below(256)), address: Port.all.get(rng.below(2 * Port.all.size)) }
   })
 }
 
@@ -309,7 +317,7 @@ test "after your partner has read your letter, it still can't tell where you've 
       moves = List.filled_by(last_day, day => Move {
         draft: none,
         lane: u8(turn + day),
-        mail_to: Port.all.get(5 * turn + day),
+        address: Port.all.get(5 * turn + day),
       })
 
       away = play(mailed, moves)

@@ -8,7 +8,7 @@ pub fn partner_does_not_peek(
   take one: Game,
   take other: Game,
   moves: (Port?, Port?),
-  addresses: (Port?, Port?),
+  choices: (AddressChoice, AddressChoice),
 ) -> Bool fails nothing {
   claim result
 
@@ -20,8 +20,8 @@ pub fn partner_does_not_peek(
     and luck.fortune(one.seed, :partner, today + 1) == luck.fortune(other.seed, :partner, today + 1)
   if not is_alike { return true }
 
-  one.end_day(moves.0, addresses.0) catch _ { return true }
-  other.end_day(moves.1, addresses.1) catch _ { return true }
+  one.end_day(moves.0, choices.0) catch _ { return true }
+  other.end_day(moves.1, choices.1) catch _ { return true }
   one.pages[today - 1].partner == other.pages[today - 1].partner
     and (one.partner == other.partner or one.partner.received != other.partner.received)
 }

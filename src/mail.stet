@@ -5,7 +5,7 @@ import ./chart { Port }
 import ./letters { Day }
 import ./post { Delivery }
 import ./sheet
-import ./traveler { Traveler }
+import ./traveler { AddressChoice, Traveler }
 import ./words
 
 pub fn show_plan(you: Traveler, today: Day) {
@@ -59,10 +59,11 @@ pub fn show_letter(you: Traveler, delivery: Delivery, today: Day) {
 }
 
 // Shows the address that you're choosing for your next sailing.
-pub fn show_address(here: Port, choice: Port) {
+pub fn show_address(here: Port, picked: Port) {
+  is_held = AddressChoice.of_pick(picked, here) is :hold
   runs: List<Run> = [
-    Run { text: if choice == here { "Hold my mail here at " } else { "Send my mail on to " } },
-    Run { text: "‹{choice.title}›", style: Style { bold: true, underline: true, reverse: true } },
+    Run { text: if is_held { "Hold my mail here at " } else { "Send my mail on to " } },
+    Run { text: "‹{picked.title}›", style: Style { bold: true, underline: true, reverse: true } },
   ]
 
   ink = Style { color: sheet.traveler_color(:you) }

@@ -5,7 +5,7 @@ import ./chart { Line, Port }
 import ./letters { Day, Letter }
 import ./partner
 import ./post { Address, Delivery, Envelope, Fog, Trip }
-import ./traveler { Draft, Place, Storm, Traveler }
+import ./traveler { AddressChoice, Draft, Place, Storm, Traveler }
 
 // Returns the traveler after boarding for a port, or as they were if there's none.
 pub fn after_sailing(
@@ -13,10 +13,10 @@ pub fn after_sailing(
   to: Port?,
   today: Day,
   storm: Storm,
-  mail_to: Port?,
+  address_choice: AddressChoice,
 ) -> Traveler {
   var after = copy me
-  if to is some(port) { after.board(port, today, storm, mail_to) }
+  if to is some(port) { after.board(port, today, storm, address_choice) }
   after
 }
 
@@ -31,7 +31,7 @@ pub fn after_writing(me: Traveler, draft: Draft?, today: Day) -> Traveler {
 // It always leaves the usual address.
 pub fn after_partners_turn(me: Traveler, today: Day, storm: Storm) -> Traveler {
   written = after_writing(me, partner.next_letter(me, today), today)
-  after_sailing(written, partner.next_port(written, today), today, storm, none)
+  after_sailing(written, partner.next_port(written, today), today, storm, :next_port)
 }
 
 // The trip begins on this day, and takes the mail's usual time and the fog.

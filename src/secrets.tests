@@ -80,7 +80,7 @@ test "on every day and in every mode, the screen shows only what your traveler k
   expect late.has(:help) and late.has(:postbag)
   expect compared.any(((day, mode, course)) => day > 4 and mode is :sailing and course is not none)
   expect late.any(mode => mode is :reading(_)) and late.any(mode => mode is :writing(_))
-  expect late.any(mode => mode is :addressing(_))
+  expect late.any(mode => mode is :choosing_address(_))
 }
 
 test "a large window gives nothing away either" {

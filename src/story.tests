@@ -2,10 +2,10 @@ import ./chart { Port }
 import ./game { Game, story_of }
 import ./partner
 import ./samples { direct, letter_by }
-import ./traveler { Draft }
+import ./traveler { AddressChoice, Draft }
 
 // In this deal you're at Alder, and on day 1 Robin writes from Marram to ask for Gannet.
-fn crossed_letters(first_address: Port? = none) -> List<Page> {
+fn crossed_letters(first_address: AddressChoice = :next_port) -> List<Page> {
   var game = Game.new(2)
   game.mail(Draft { card: :promise, meeting: Meeting { port: :haven, day: 10 }, to: :marram })
   game.end_day(:dunlin, first_address)
@@ -35,8 +35,9 @@ test "the remarks tell what neither could see" {
 }
 
 test "an unread letter is said to lie where it really does" {
-  port = each(Port.alder, Port.corra)
-  pages = crossed_letters(port)
+  (choice, port) =
+    each((AddressChoice.hold, Port.alder), (AddressChoice.send_to(:corra), Port.corra))
+  pages = crossed_letters(choice)
   expect remarks(pages[pages.size - 1])
     == ["You agree on Haven by day 10.", "1 letter lies unread at {port.title}."]
 }

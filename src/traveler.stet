@@ -14,6 +14,14 @@ pub fn Voyage.lands(self) -> Int { @left + @lane.days + @storm }
 
 pub type Place = ashore(Port) | at_sea(Voyage)
 
+// Which address to leave on sailing. To have mail held is to leave none.
+pub type AddressChoice = next_port | send_to(Port) | hold
+
+// Picking the port that you're in has your mail held there.
+pub fn AddressChoice.of_pick(picked: Port, here: Port) -> AddressChoice {
+  if picked == here { :hold } else { :send_to(picked) }
+}
+
 // A letter before it's dated, signed and postmarked.
 pub data Draft { card: Card, meeting: Meeting, to: Port }
 
@@ -214,9 +222,14 @@ pub spec fn Traveler.may_board(self, to: Port) -> Bool {
   }
 }
 
-// Sails for a neighboring port, and leaves that as an address unless `mail_to` gives another. If
-// it gives the port that's being left, mail is held there.
-pub fn Traveler.board(edit self, to: Port, today: Day, storm: Storm, mail_to: Port? = none) {
+// Sails for a neighboring port.
+pub fn Traveler.board(
+  edit self,
+  to: Port,
+  today: Day,
+  storm: Storm,
+  address_choice: AddressChoice = :next_port,
+) {
   claim if fails { identical(self, old self) }
   claim if succeeds {
     @place is :at_sea(voyage)
@@ -230,10 +243,10 @@ pub fn Traveler.board(edit self, to: Port, today: Day, storm: Storm, mail_to: Po
 
   // It leaves just the address that was asked for, and changes no other.
   claim if succeeds and old @place is :ashore(from) {
-    if mail_to == from {
-      @addresses == old @addresses
-    } else {
-      @addresses == old @addresses + [Address { from, to: mail_to else to }]
+    match address_choice {
+      :next_port => @addresses == old @addresses + [Address { from, to }]
+      :send_to(port) => @addresses == old @addresses + [Address { from, to: port }]
+      :hold => @addresses == old @addresses
     }
   }
 
@@ -261,7 +274,11 @@ pub fn Traveler.board(edit self, to: Port, today: Day, storm: Storm, mail_to: Po
   ticket = @tickets.find(lane.line) else fail Refusal.no_ticket
   _ = @tickets.remove(ticket)
   @place = :at_sea(Voyage { lane, left: today, storm })
-  if mail_to != here { @addresses.push(Address { from: here, to: mail_to else to }) }
+  match address_choice {
+    :next_port => @addresses.push(Address { from: here, to })
+    :send_to(port) => @addresses.push(Address { from: here, to: port })
+    :hold => {}
+  }
 }
 
 // An address lapses when its traveler lands at the port where it was left.

@@ -51,7 +51,7 @@ fn show_mode(edit app: App) {
     :sailing => sailing(edit app)
     :reading(index) => reading(edit app, index)
     :writing(draft) => writing(edit app, draft)
-    :addressing(choice) => addressing(edit app, choice)
+    :choosing_address(picked) => choosing_address(edit app, picked)
     :postbag => postbag(edit app)
     :ended => ended(edit app)
     :replay(index, is_playing) => replaying(edit app, index, is_playing)
@@ -109,8 +109,8 @@ fn sailing(edit app: App) {
     var status: List<Run> = [
       Run { text: words.whereabouts(you, today), style: Style { bold: true } },
     ]
-    if you.port() is some(here) {
-      status.push(Run { text: " " + words.next_address(here, app.next_address()) })
+    if you.port() is not none {
+      status.push(Run { text: " " + words.next_address(app.next_address()) })
     }
 
     ui.styled_text(status, wraps: false)
@@ -142,7 +142,8 @@ fn sailing(edit app: App) {
 
   if is_letter_pressed('p', help: if is_ashore { "mail" } else { "" }) {
     here = you.port() else fail Refusal.at_sea
-    app.mode = :addressing(app.next_address() else here)
+    picked = if app.next_address() is :send_to(port) { port } else { here }
+    app.mode = :choosing_address(picked)
   }
 
   if is_letter_pressed('r', help: "letters") { app.mode = :postbag }
@@ -184,20 +185,16 @@ fn writing(edit app: App, take start: Form) {
   app.mode = if ui.is_pressed(:escape, help: "discard") { :sailing } else { :writing(letter) }
 }
 
-fn addressing(edit app: App, choice: Port) {
+fn choosing_address(edit app: App, picked: Port) {
   (you, today) = (app.game.you, app.game.today)
   here = you.port() else panic("a traveler at sea is choosing an address")
-  board.show(you, today, app.course, choice)
-  desk(() => mail.show_address(here, choice))
+  board.show(you, today, app.course, picked)
+  desk(() => mail.show_address(here, picked))
 
-  if ui.is_pressed(:enter, help: "keep") {
-    app.mail_to = choice
-    app.mode = :sailing
-  }
-
-  if pressed_port() is some(port) { app.mode = :addressing(port) }
-  if ui.is_pressed(:left, help: "change") { app.mode = :addressing(choice.shifted(-1)) }
-  if ui.is_pressed(:right, help: "change") { app.mode = :addressing(choice.shifted(1)) }
+  if ui.is_pressed(:enter, help: "keep") { app.choose_address(picked) }
+  if pressed_port() is some(port) { app.mode = :choosing_address(port) }
+  if ui.is_pressed(:left, help: "change") { app.mode = :choosing_address(picked.shifted(-1)) }
+  if ui.is_pressed(:right, help: "change") { app.mode = :choosing_address(picked.shifted(1)) }
   if ui.is_pressed(:escape, help: "discard") { app.mode = :sailing }
 }
 

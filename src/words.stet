@@ -3,7 +3,7 @@ import ./chart { Lane, Port }
 import ./letters { Card, Day, Letter, Meeting, Plan, Who }
 import ./luck
 import ./post { Address }
-import ./traveler { Reach, Traveler, Voyage }
+import ./traveler { AddressChoice, Reach, Traveler, Voyage }
 
 pub const title = "Letters That Cross at Sea"
 pub const partner_name = "Robin"
@@ -37,11 +37,11 @@ pub fn course(you: Traveler, port: Port, today: Day) -> Text {
 }
 
 // Says what will become of your mail if you sail from here.
-pub fn next_address(here: Port, mail_to: Port?) -> Text {
-  match mail_to {
-    none => "Your mail will go to your next port."
-    some(port) if port == here => "Your mail will be held here."
-    some(port) => "Your mail will go to {port.title}."
+pub fn next_address(choice: AddressChoice) -> Text {
+  match choice {
+    :next_port => "Your mail will go to your next port."
+    :send_to(port) => "Your mail will go to {port.title}."
+    :hold => "Your mail will be held here."
   }
 }
 
