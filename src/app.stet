@@ -98,7 +98,7 @@ pub fn App.read_from(edit self, index: Size) {
 }
 
 // If you can keep the meeting that you've just promised, your course is set for it.
-pub fn App.mail(edit self, draft: Draft) {
+pub fn App.finish_letter(edit self, draft: Draft) {
   @game.mail(draft)
   is_going = draft.card is :promise and @game.you.can_keep(draft.meeting, @game.today)
   @course = if is_going { draft.meeting.port } else { none }

@@ -5,7 +5,7 @@ import ./chart { Port }
 import ./letters { Day, Letter, Who, last_day }
 import ./luck
 import ./partner
-import ./post { Envelope, Post }
+import ./post { Envelope, Fog, Post }
 import ./rules { are_together, is_accounted_for, is_delivered, is_mailed, is_next_morning }
 import ./traveler { AddressChoice, Draft, Traveler }
 
@@ -99,7 +99,7 @@ pub fn Game.mail(edit self, draft: Draft) {
   )
 
   letter = @you.write(draft, @today)
-  @post.mail(letter, luck.fortune(@seed, :you, @today).fog)
+  @post.accept(letter, luck.fortune(@seed, :you, @today).fog)
 }
 
 // Sails for a neighboring port, or with none stays put or sails on. Then the next day begins.
@@ -185,23 +185,23 @@ pub fn Game.end_day(edit self, sails_to: Port?, address_choice: AddressChoice = 
   // This comes after the landings, which end addresses, and may end the game.
   spec uncollected = @post.envelopes
   if @ending() is none {
-    forward_mail(@you, edit @post, @today, luck.fortune(@seed, :partner, @today).fog)
-    forward_mail(@partner, edit @post, @today, luck.fortune(@seed, :you, @today).fog)
+    send_letters_on(@you, edit @post, @today, luck.fortune(@seed, :partner, @today).fog)
+    send_letters_on(@partner, edit @post, @today, luck.fortune(@seed, :you, @today).fog)
   }
 
   prove @post.envelopes.size == uncollected.size
   prove every index, envelope in uncollected { @has_become(envelope, @post.envelopes[index]) }
 }
 
-fn play_partner(edit me: Traveler, edit mail: Post, today: Day, fortune: luck.Fortune) {
+fn play_partner(edit me: Traveler, edit post: Post, today: Day, fortune: luck.Fortune) {
   claim me.who == old me.who and me.received == old me.received
   claim me == rules.after_partners_turn(old me, today, fortune.storm)
-  claim is_mailed(old me, me, old mail.envelopes, mail.envelopes, fortune.fog)
-  claim every envelope in old mail.envelopes { mail.envelopes.has(envelope) }
+  claim is_mailed(old me, me, old post.envelopes, post.envelopes, fortune.fog)
+  claim every envelope in old post.envelopes { post.envelopes.has(envelope) }
 
   if partner.next_letter(me, today) is some(draft) {
     letter = me.write(draft, today) catch e { panic("the partner's letter was refused: {e}") }
-    mail.mail(letter, fortune.fog)
+    post.accept(letter, fortune.fog)
   }
 
   if partner.next_port(me, today) is some(port) {
@@ -209,12 +209,12 @@ fn play_partner(edit me: Traveler, edit mail: Post, today: Day, fortune: luck.Fo
   }
 }
 
-fn wake(edit me: Traveler, edit mail: Post, today: Day, fortune: luck.Fortune) {
+fn wake(edit me: Traveler, edit post: Post, today: Day, fortune: luck.Fortune) {
   claim is_next_morning(old me, me, today, fortune.ticket)
-  claim is_delivered(old mail.envelopes, old me, me, today)
+  claim is_delivered(old post.envelopes, old me, me, today)
   claim every letter: Letter {
-    me.news().count_of(letter) + rules.copies_in(mail.envelopes, letter)
-      == (old me).news().count_of(letter) + rules.copies_in(old mail.envelopes, letter)
+    me.news().count_of(letter) + rules.copies_in(post.envelopes, letter)
+      == (old me).news().count_of(letter) + rules.copies_in(old post.envelopes, letter)
   }
 
   claim every letter: Letter {
@@ -223,30 +223,30 @@ fn wake(edit me: Traveler, edit mail: Post, today: Day, fortune: luck.Fortune) {
     }
   }
 
-  claim every envelope in mail.envelopes { (old mail.envelopes).has(envelope) }
-  claim every envelope in old mail.envelopes {
-    mail.envelopes.has(envelope) or are_together(envelope, me, today)
+  claim every envelope in post.envelopes { (old post.envelopes).has(envelope) }
+  claim every envelope in old post.envelopes {
+    post.envelopes.has(envelope) or are_together(envelope, me, today)
   }
 
   me.land_if_due(today)
   if fortune.ticket is some(line) { me.draw_ticket(line) }
-  if me.port() is some(port) { me.receive(mail.collect(me.who, port, today)) }
+  if me.port() is some(port) { me.receive(post.collect(me.who, port, today)) }
 }
 
 // `fog` is that of the other traveler, who wrote the letters.
-fn forward_mail(reader: Traveler, edit mail: Post, today: Day, fog: post.Fog) {
+fn send_letters_on(reader: Traveler, edit post: Post, today: Day, fog: Fog) {
   claim every letter: Letter {
-    rules.copies_in(mail.envelopes, letter) == rules.copies_in(old mail.envelopes, letter)
+    rules.copies_in(post.envelopes, letter) == rules.copies_in(old post.envelopes, letter)
   }
 
-  claim mail.envelopes.size == (old mail.envelopes).size
-  claim every index, before in old mail.envelopes {
+  claim post.envelopes.size == (old post.envelopes).size
+  claim every index, before in old post.envelopes {
     if rules.is_at_an_address(before, reader, today) {
-      rules.is_sent_on(before, mail.envelopes[index], reader, today, fog)
+      rules.is_sent_on(before, post.envelopes[index], reader, today, fog)
     } else {
-      mail.envelopes[index] == before
+      post.envelopes[index] == before
     }
   }
 
-  mail.send_on(reader.who, reader.addresses, today, fog)
+  post.send_on(reader.who, reader.addresses, today, fog)
 }

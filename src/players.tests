@@ -9,7 +9,7 @@ pub type Player = stays_home | never_writes | writes
 pub fn play_day(edit app: App, player: Player) {
   today = app.game.today
   if player is :writes and partner.next_letter(app.game.you, today) is some(draft) {
-    app.mail(draft)
+    app.finish_letter(draft)
   }
 
   sails_to = if player is :stays_home { none } else { partner.next_port(app.game.you, today) }

@@ -67,7 +67,7 @@ pub type Post { pub readonly envelopes: List<Envelope> = [] }
 
 pub fn Post.new() -> Post { Post {} }
 
-pub fn Post.mail(edit self, letter: Letter, fog: Fog) {
+pub fn Post.accept(edit self, letter: Letter, fog: Fog) {
   claim @envelopes.size == (old @envelopes).size + 1 and (old @envelopes).is_prefix_of(@envelopes)
   claim @envelopes.last() is some(added)
     and added.letter == letter

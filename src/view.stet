@@ -4,10 +4,10 @@ import extra/tui { Run, Style }
 import ./app { App, random_deal }
 import ./board
 import ./chart { Port }
+import ./desk
 import ./form { Form }
 import ./help
 import ./letters { Card }
-import ./mail
 import ./replay
 import ./story
 import ./traveler { Refusal }
@@ -16,8 +16,6 @@ import ./words
 const min_columns = 80
 const min_rows = 24
 
-// The rows between your hand and the list of keys.
-const desk_rows = 6
 const recent_letters = 3
 
 const time_per_replayed_day = 2s
@@ -84,10 +82,6 @@ fn helping(edit app: App) {
   if ui.is_pressed(:enter, help: "play") or ui.is_pressed(:escape) { app.mode = :sailing }
 }
 
-fn desk(rows: Size = desk_rows, children: fn()) {
-  ui.column(height: :fixed(rows), padding: (1, 0), children)
-}
-
 // A letter works in either case, and is listed in lower case.
 fn is_letter_pressed(letter: Char, help: Str = "") -> Bool {
   ui.is_pressed(:char(letter.lower_ascii()), help: help)
@@ -102,9 +96,9 @@ fn pressed_port() -> Port? {
 fn sailing(edit app: App) {
   (you, today, course) = (app.game.you, app.game.today, app.course)
   board.show(you, today, course)
-  desk(() => {
-    mail.show_plan(you, today)
-    mail.show_list(you, recent_letters)
+  desk.area(() => {
+    desk.show_plan(you, today)
+    desk.show_list(you, recent_letters)
     ui.spacer()
     var status: List<Run> = [
       Run { text: words.whereabouts(you, today), style: Style { bold: true } },
@@ -157,8 +151,8 @@ fn reading(edit app: App, index: Size) {
 
   // The ports that sent a letter on take a row from the chart.
   delivery = you.received[index]
-  rows = if delivery.sent_on_by.is_empty() { desk_rows } else { desk_rows + 1 }
-  desk(rows, () => mail.show_letter(you, delivery, today))
+  rows = if delivery.sent_on_by.is_empty() { desk.usual_rows } else { desk.usual_rows + 1 }
+  desk.area(rows, () => desk.show_letter(you, delivery, today))
   if ui.is_pressed(:enter, help: "put the letter away") { app.read_from(index + 1) }
 }
 
@@ -168,12 +162,12 @@ fn writing(edit app: App, take start: Form) {
   board.show(you, today, letter.selected_port())
 
   // Saying whether your partner could reach the meeting takes a row from the chart.
-  rows = if letter.draft.card is :cancel { desk_rows } else { desk_rows + 1 }
-  desk(rows, () => form.show(letter, you, today))
+  rows = if letter.draft.card is :cancel { desk.usual_rows } else { desk.usual_rows + 1 }
+  desk.area(rows, () => form.show(letter, you, today))
 
   is_last = letter.blank is :destination
   if ui.is_pressed(:enter, help: if is_last { "mail it" } else { "next" }) {
-    if is_last { return app.mail(letter.draft) }
+    if is_last { return app.finish_letter(letter.draft) }
     letter.move(1)
   }
 
@@ -189,7 +183,7 @@ fn choosing_address(edit app: App, picked: Port) {
   (you, today) = (app.game.you, app.game.today)
   here = you.port() else panic("a traveler at sea is choosing an address")
   board.show(you, today, app.course, picked)
-  desk(() => mail.show_address(here, picked))
+  desk.area(() => desk.show_address(here, picked))
 
   if ui.is_pressed(:enter, help: "keep") { app.choose_address(picked) }
   if pressed_port() is some(port) { app.mode = :choosing_address(port) }
@@ -202,11 +196,11 @@ fn postbag(edit app: App) {
   (you, today) = (app.game.you, app.game.today)
   board.heading(today)
   ui.panel("Letters, with the most recently written first", height: :fill, padding: (1, 0), () => {
-    mail.show_plan(you, today)
+    desk.show_plan(you, today)
     ui.text(words.addresses(you))
     ui.text(words.partners_reach(you))
     ui.label("")
-    mail.show_list(you, you.letters().size)
+    desk.show_list(you, you.letters().size)
   })
 
   if ui.is_pressed(:escape, help: "back") or is_letter_pressed('r') { app.mode = :sailing }
@@ -216,11 +210,13 @@ fn ended(edit app: App) {
   (you, today) = (app.game.you, app.game.today)
   ending = app.game.ending() else panic("the game hasn't ended")
   board.show(you, today, none)
-  desk(() => ui.panel("The end of deal {app.game.seed}", height: :fill, padding: (1, 0), () => {
-    ui.label(story.outcome(ending, today), style: Style { bold: true })
-    ui.spacer()
-    ui.label("Press Enter to see both journeys, and what each of you believed.")
-  }))
+  desk.area(
+    () => ui.panel("The end of deal {app.game.seed}", height: :fill, padding: (1, 0), () => {
+      ui.label(story.outcome(ending, today), style: Style { bold: true })
+      ui.spacer()
+      ui.label("Press Enter to see both journeys, and what each of you believed.")
+    })
+  )
 
   if ui.is_pressed(:enter, help: "replay") { app.mode = :replay(0, true) }
   offer_new_game(edit app)

@@ -1,4 +1,5 @@
-// Shows your letters, and your choice of address. Like the board, it sees only your traveler.
+// The bottom of the screen during play, with your letters and your choice of address. Like the
+// board, it sees only your traveler.
 import extra/term_ui as ui
 import extra/tui { Run, Style }
 import ./chart { Port }
@@ -7,6 +8,13 @@ import ./post { Delivery }
 import ./sheet
 import ./traveler { AddressChoice, Traveler }
 import ./words
+
+// The rows between your hand and the list of keys.
+pub const usual_rows = 6
+
+pub fn area(rows: Size = usual_rows, children: fn()) {
+  ui.column(height: :fixed(rows), padding: (1, 0), children)
+}
 
 pub fn show_plan(you: Traveler, today: Day) {
   plan = you.plan()
