@@ -68,12 +68,10 @@ pub type Post { pub readonly envelopes: List<Envelope> = [] }
 pub fn Post.new() -> Post { Post {} }
 
 pub fn Post.accept(edit self, letter: Letter, fog: Fog) {
-  claim @envelopes.size == (old @envelopes).size + 1 and (old @envelopes).is_prefix_of(@envelopes)
-  claim @envelopes.last() is some(added)
-    and added.letter == letter
-    and added.trip.lands == letter.written + mail_days(letter.from, letter.to) + fog
-  claim @envelopes.map(each => each.letter) == (old @envelopes).map(each => each.letter) + [letter]
-  claim every envelope in old @envelopes { @envelopes.has(envelope) }
+  // The post keeps all that it had, and gains this letter, on its first trip.
+  spec lands = letter.written + mail_days(letter.from, letter.to) + fog
+  spec trip = Trip { from: letter.from, to: letter.to, left: letter.written, lands }
+  claim @envelopes == old @envelopes + [Envelope { letter, sent_on_by: [], trip }]
 
   @envelopes.push(Envelope { letter, trip: first_trip(letter, fog) })
 }

@@ -189,7 +189,7 @@ pub fn Traveler.write(edit self, draft: Draft, today: Day) -> Letter {
 
   claim if succeeds { is_permutation(@cards + [result.card], old @cards) }
 
-  // The letter says what was drafted, and nothing changes but the cards and the letters sent.
+  // The letter says what was drafted.
   claim if succeeds {
     Draft { card: result.card, meeting: result.meeting, to: result.to } == draft
       and @sent == old @sent + [result]
@@ -197,8 +197,9 @@ pub fn Traveler.write(edit self, draft: Draft, today: Day) -> Letter {
 
   claim if succeeds and result.reach is some(ports) { chart.is_reach(ports, result.from, @tickets) }
 
-  claim @who == old @who and @sweethearts_home == old @sweethearts_home
-  claim @place == old @place and @tickets == old @tickets and @received == old @received
+  // Nothing changes but the cards and the letters sent.
+  claim identical(self, Traveler { ..old self, cards: @cards, sent: @sent })
+
   claim succeeds == (old self).may_write(draft, today)
 
   if @card_refusal(draft.card, today) is some(refusal) { fail refusal }
