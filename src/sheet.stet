@@ -1,7 +1,7 @@
 // Draws the sea chart, scaled to fill a frame. Draw the sea first and the ports last.
 import extra/tui { Color, Frame, Style }
 import ./chart { Lane, Line, Port }
-import ./letters { Who }
+import ./letters { Day, Who }
 import ./post { Trip }
 import ./traveler { Belief, Place }
 
@@ -84,14 +84,12 @@ pub fn draw_fare(edit frame: Frame, lane: Lane) {
   frame.put(column, row, "{lane.line.suit}{lane.days}", Style { color: line_color(lane.line) })
 }
 
-// Draws a letter if it's under way.
-pub fn draw_letter(edit frame: Frame, writer: Who, trip: Trip, today: Int) {
+// Draws a letter that's at sea, except on the day that it leaves, when it hasn't cleared its port.
+pub fn draw_letter(edit frame: Frame, writer: Who, trip: Trip, today: Day) {
+  if not trip.is_at_sea(today) or today == trip.left { return }
   (done, days) = (today - trip.left, trip.lands - trip.left)
-  style = Style { color: traveler_color(writer), bold: true }
-  if 0 < done < days {
-    (column, row) = cell_between(frame, trip.from, trip.to, done, days)
-    frame.put(column, row, "✉ ", style)
-  }
+  (column, row) = cell_between(frame, trip.from, trip.to, done, days)
+  frame.put(column, row, "✉ ", Style { color: traveler_color(writer), bold: true })
 }
 
 fn label(frame: Frame, port: Port) -> Str {

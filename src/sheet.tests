@@ -59,3 +59,11 @@ test "a ship never hides the port that it's near, or that port's marks" {
     }
   }
 }
+
+// The frame is blank, so there's no port's name to hide a letter.
+test "a letter is drawn only between two ports, after the day that it leaves" {
+  (to, today) = (each(Port.alder, Port.lorne), each(1..=6))
+  var frame = Frame.new((80, 13))
+  draw_letter(edit frame, :you, Trip { from: :alder, to, left: 2, lands: 5 }, today)
+  expect frame.text().contains("✉") == (to == :lorne and today is 3 | 4)
+}
