@@ -1,5 +1,6 @@
 import ./game { story_of }
-import ./typing { after_reading, played, screen_of }
+import ./letters { Meeting }
+import ./typing { after_reading, deal_2, played, screen_of, until_first_letter }
 
 // Returns the column of each ✉ on a screen.
 fn envelope_columns(screen: Str) -> List<Int> {
@@ -17,7 +18,7 @@ test "✉ shows your letter where it would be with no fog" {
   moves: [(Int, Str); 1] = [(1, "1g\r\ra\r ")]
   first_evening = story_of(played(12, moves, last_day).game)[0]
   yours = first_evening.envelopes[0]
-  expect yours.letter.meeting == letters.Meeting { port: :gannet, day: 10 }
+  expect yours.letter.meeting == Meeting { port: :gannet, day: 10 }
   expect yours.letter.writer is :you and yours.trip.to == :alder and yours.trip.lands == 6
 
   by_day = [1, 2, 3, 4, 5, 6].map(
@@ -34,4 +35,17 @@ test "the ticket of day 12 is in the heading until it's drawn, and is news on th
   expect screen.contains("You draw a new ticket.") == (day == 12)
   drawn = if day == 11 { "" } else { "│♦ Coral│" }
   expect screen.contains("\n│♦ Coral││♣ Jade││♣ Jade│{drawn} ")
+}
+
+test "the first screen shows where you are, and your hand" {
+  screen = screen_of(deal_2)
+  expect ["Day 1/17", "@Alder", "Marram?", "│♦ Coral││♣ Jade││♣ Jade│", "Promise ×3"].all(
+    part => screen.contains(part)
+  )
+}
+
+test "the chart's marks follow your letters" {
+  expect screen_of(deal_2, until_first_letter + "\r").contains("Gannet♥")
+  expect screen_of(deal_2, until_first_letter + "\r2d\r\r\r").contains("Dunlin♥")
+  expect not screen_of(deal_2, until_first_letter + "\r3\r").contains("♥")
 }

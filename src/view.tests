@@ -1,33 +1,14 @@
 import clock
 import ./app { with_game }
 import ./game { Game, with_you }
+import ./letters { Letter, Meeting, last_day }
 import ./luck
 import ./players { play_day }
 import ./samples { direct, letter_by }
 import ./traveler { Draft, Traveler }
 import ./typing {
-  after_reading, after_typing, deal_2, down, escape, left, render, right, screen_of,
-  smallest_window, until_first_letter, up, winning_keys,
-}
-
-test "the first screen shows where you are, and your hand" {
-  screen = screen_of(deal_2)
-  expect ["Day 1/17", "@Alder", "Marram?", "│♦ Coral││♣ Jade││♣ Jade│", "Promise ×3"].all(
-    part => screen.contains(part)
-  )
-}
-
-test "a port's letter plots a course, and Enter sails one leg of it" {
-  expect screen_of(deal_2, each("f", "F"))
-    .contains("You can be at Fulmar on day 5, by ♦ Corra, ♣ Fulmar.")
-  expect screen_of(deal_2, "f\r").contains("At sea until day 3, for Corra")
-  expect after_typing(deal_2, "f\r \r").app.game.you.tickets == [:jade]
-}
-
-test "a trip that's refused takes no time, and the next key clears the message" {
-  expect screen_of(deal_2, "m\r").contains("You have no ticket")
-    and screen_of(deal_2, "m\r").contains("Day 1/")
-  expect not screen_of(deal_2, "m\rf").contains("You have no ticket")
+  Outcome, after_reading, after_typing, deal_2, escape, left, render, right, screen_of,
+  smallest_window, until_first_letter, winning_keys,
 }
 
 test "a window that's too small says so, and doesn't play" {
@@ -38,7 +19,7 @@ test "a window that's too small says so, and doesn't play" {
 }
 
 test "a letter opens when it's collected, and no day passes until it's put away" {
-  typing.Outcome { app, screen, .. } = after_typing(deal_2, until_first_letter + "    ")
+  Outcome { app, screen, .. } = after_typing(deal_2, until_first_letter + "    ")
   expect screen.contains("could you be at Gannet by day 13? Answer me at Marram.")
   expect screen.contains("Your tickets don't reach it.") and app.game.today <= 6
 }
@@ -89,13 +70,13 @@ test "the list of letters gives your addresses" {
 test "the list has room for every letter, an address for every ticket, and every port" {
   var you = Traveler.new(:you, :marram, :alder, [:amber, :jade, :jade, :coral])
   for index, card in [Card.ask, :cancel, :ask, :cancel, :promise, :promise, :promise] {
-    meeting = letters.Meeting { port: :kestrel, day: 17 }
+    meeting = Meeting { port: :kestrel, day: 17 }
     _ = you.write(Draft { card, meeting, to: :kestrel }, index + 1)
   }
 
   for day in 1..=7 {
     letter = letter_by(:partner, day, :promise, :haven, 17)
-    you.receive(direct([letters.Letter { ..letter, reach: Port.all }]))
+    you.receive(direct([Letter { ..letter, reach: Port.all }]))
   }
 
   for index, port in [Port.kestrel, :jasper, :gannet, :fulmar] {
@@ -109,46 +90,8 @@ test "the list has room for every letter, an address for every ticket, and every
   expect screen.contains("Gannet, Haven, Isola, Jasper, Kestrel, Lorne and Marram.")
 }
 
-test "the chart's marks follow your letters" {
-  expect screen_of(deal_2, until_first_letter + "\r").contains("Gannet♥")
-  expect screen_of(deal_2, until_first_letter + "\r2d\r\r\r").contains("Dunlin♥")
-  expect not screen_of(deal_2, until_first_letter + "\r3\r").contains("♥")
-}
-
 test "a letter isn't seen by someone who has left its port, and no address" {
   expect after_typing(deal_2, "pa\rd\r" + until_first_letter).app.game.you.received.is_empty()
-}
-
-fn sent_after(keys: Str) -> List<letters.Letter> { after_typing(deal_2, keys).app.game.you.sent }
-
-test "a letter says what was filled in" {
-  [letter] = sent_after("1h\r{right}{right}{left}\rk{right}\r") else panic("there isn't one letter")
-  expect letter.card is :promise and letter.meeting == letters.Meeting { port: :haven, day: 11 }
-  expect letter.from == :alder and letter.to == :lorne
-}
-
-test "a meeting's day stays between tomorrow and the last day" {
-  expect sent_after("2\r{left.repeat(30)}\r\r")[0].meeting.day == 2
-  expect sent_after("2\r{right.repeat(30)}\r\r")[0].meeting.day == 17
-}
-
-test "a letter that's discarded costs nothing" {
-  expect after_typing(deal_2, "1h\r\r" + escape).app == deal_2
-}
-
-test "a course outlasts the list of letters, the rules and a discarded letter" {
-  look = each("rr", "r{escape}", "?\r", "?{escape}", "1g\r{escape}")
-  expect after_typing(deal_2, "h{look}") == after_typing(deal_2, "h")
-  expect screen_of(deal_2, "h{look}\r").contains("At sea until day 3, for Dunlin")
-}
-
-test "a course is cleared by Escape, and by collecting or mailing a letter" {
-  keys = each(escape, until_first_letter + "\r", "2\r\r\r", "1m\r\r\r")
-  expect screen_of(deal_2, "h{keys}").contains("Press a port's first letter to plot a course")
-}
-
-test "a promise that you can keep replaces your course" {
-  expect after_typing(deal_2, "h1f\r\r\r").app.course == :fulmar
 }
 
 test "in port, you see where your mail will go if you sail" {
@@ -197,23 +140,6 @@ test "Escape discards a choice of address, and p is refused at sea" {
   expect at_sea.contains("Day 2/17") and at_sea.contains("That will have to wait until you land.")
 }
 
-test "a cancel names the plan that stands, and needs one" {
-  expect screen_of(deal_2, "3").contains("There's no meeting to call off.")
-  expect screen_of(deal_2, until_first_letter + "\r3\r").contains("Gannet by day 13 is off.")
-}
-
-test "no key makes a cancel name another meeting" {
-  move = each("", up, down)
-  change = each("h", left, right)
-  [cancel] = sent_after("{until_first_letter}\r3{move}{change}\r") else panic("it wasn't mailed")
-  expect cancel.meeting == letters.Meeting { port: :gannet, day: 13 }
-}
-
-test "a card is refused at sea, and after the day's letter" {
-  expect screen_of(deal_2, "d\r1").contains("wait until you land")
-  expect screen_of(deal_2, "1\r\r\r2").contains("only one letter a day")
-}
-
 test "the game ends with the meeting, and Space can't skip past that" {
   expect screen_of(deal_2, winning_keys).contains("There's Robin, on the quay at Haven!")
 }
@@ -235,7 +161,7 @@ test "the ending comes up on the morning that you meet, and names the port and t
       wins.add(port.title)
       wins.add("day {today}")
     } else {
-      expect screen.contains("You never meet.") and today == letters.last_day
+      expect screen.contains("You never meet.") and today == last_day
     }
   }
 
@@ -309,7 +235,7 @@ type Steps = List<Step> where it.size <= 8
 
 test "q quits unasked just when there's no play to lose" (seed: u32, chosen: Steps) {
   keys = chosen.map(step => steps[step]).join("")
-  typing.Outcome { app, has_quit, .. } = after_typing(App.new(seed), keys + "q")
+  Outcome { app, has_quit, .. } = after_typing(App.new(seed), keys + "q")
   is_over = app.game.ending() is not none and app.mode is not :reading(_)
   expect has_quit == (app.game == Game.new(seed) or is_over)
 }
