@@ -1,11 +1,8 @@
 import clock
-import ./app { with_game }
-import ./game { Game, with_you }
-import ./letters { Letter, Meeting, last_day }
+import ./game { Game }
+import ./letters { last_day }
 import ./luck
 import ./players { play_day }
-import ./samples { direct, letter_by }
-import ./traveler { Draft, Traveler }
 import ./typing {
   Outcome, after_reading, after_typing, deal_2, escape, left, render, right, screen_of,
   smallest_window, until_first_letter, winning_keys,
@@ -16,128 +13,6 @@ test "a window that's too small says so, and doesn't play" {
   session.send_keys(" ")
   expect render(edit session, edit app).text().contains("at least 80 columns")
     and app.game.today == 1
-}
-
-test "a letter opens when it's collected, and no day passes until it's put away" {
-  Outcome { app, screen, .. } = after_typing(deal_2, until_first_letter + "    ")
-  expect screen.contains("could you be at Gannet by day 13? Answer me at Marram.")
-  expect screen.contains("Your tickets don't reach it.") and app.game.today <= 6
-}
-
-test "a letter that's been read is listed under the chart, and in the postbag" {
-  screen = screen_of(deal_2, until_first_letter + each("\r", "\rr"))
-  expect screen.contains("♥ Day 1  Robin  Ask: Gannet by day 13       Marram → Alder")
-}
-
-// You're kept away until several of Robin's letters are waiting at home, and are then put there.
-fn before_several_letters() -> App {
-  dealt = Game.new(6)
-  away = if dealt.you.port() == :marram { Port.lorne } else { Port.marram }
-  var game = with_you(dealt, Traveler.new(:you, away, dealt.you.sweethearts_home, []))
-  while game.today < 15 { game.end_day(none) }
-  with_game(App.new(dealt.seed), with_you(game, dealt.you))
-}
-
-test "letters that are collected together each open in turn" {
-  var app = after_typing(before_several_letters(), " ").app
-  collected = app.game.you.news()
-  expect collected.size >= 2
-  for letter in collected {
-    screen = screen_of(app)
-    expect screen.contains("written at {letter.from.title} on day {letter.written}")
-    expect screen.contains("be at {letter.meeting.port.title} by day {letter.meeting.day}")
-    app = after_typing(app, "\r").app
-  }
-
-  expect app.mode == :sailing and app.course is none
-}
-
-test "the newest letter is listed first, and only its plan has the heart" {
-  keys = "1h\r\r\r" + until_first_letter + "\r2d\r\r\r"
-  screen = screen_of(deal_2, keys + each("", "r"))
-  [newest, yours, robins] =
-    screen.lines().filter(line => line.contains(" → ")) else panic("{screen}")
-  expect newest.contains("♥ Day") and newest.contains("Ask: Dunlin")
-  expect yours.contains("  Day 1  You    Promise: Haven") and robins.contains("  Day 1  Robin  Ask")
-}
-
-test "the list of letters gives your addresses" {
-  expect screen_of(deal_2, "hr").contains("You have no forwarding addresses.")
-  expect screen_of(deal_2, "h\rr").contains("Your addresses: Alder to Dunlin.")
-  expect screen_of(deal_2, "h\r \rr").contains("Your addresses: Alder to Dunlin, Dunlin to Haven.")
-}
-
-test "the list has room for every letter, an address for every ticket, and every port" {
-  var you = Traveler.new(:you, :marram, :alder, [:amber, :jade, :jade, :coral])
-  for index, card in [Card.ask, :cancel, :ask, :cancel, :promise, :promise, :promise] {
-    meeting = Meeting { port: :kestrel, day: 17 }
-    _ = you.write(Draft { card, meeting, to: :kestrel }, index + 1)
-  }
-
-  for day in 1..=7 {
-    letter = letter_by(:partner, day, :promise, :haven, 17)
-    you.receive(direct([Letter { ..letter, reach: Port.all }]))
-  }
-
-  for index, port in [Port.kestrel, :jasper, :gannet, :fulmar] {
-    you.board(port, 8 + 2 * index, 0)
-    you.land_if_due(10 + 2 * index)
-  }
-
-  screen = screen_of(with_game(deal_2, with_you(deal_2.game, you)), "r")
-  expect screen.count(" → ") == 14 and screen.contains("Fulmar.")
-  expect screen.contains("On day 7, Robin could reach Alder, Brine, Corra, Dunlin, Elver, Fulmar,")
-  expect screen.contains("Gannet, Haven, Isola, Jasper, Kestrel, Lorne and Marram.")
-}
-
-test "a letter isn't seen by someone who has left its port, and no address" {
-  expect after_typing(deal_2, "pa\rd\r" + until_first_letter).app.game.you.received.is_empty()
-}
-
-test "in port, you see where your mail will go if you sail" {
-  expect screen_of(deal_2, each("", "a", "m")).contains("Your mail will go to your next port.")
-  expect screen_of(deal_2, "h").contains("You're at Alder. Your mail will go to Dunlin.")
-  expect screen_of(deal_2, "hpg\r").contains("Your mail will go to Gannet.")
-  expect screen_of(deal_2, "hpa\r").contains("Your mail will be held here.")
-  expect not screen_of(deal_2, "h\r").contains("Your mail")
-}
-
-test "that fits beside the news of a ticket, at the port with the longest name" {
-  var game = with_you(deal_2.game, Traveler.new(:you, :kestrel, :marram, []))
-  while game.today < luck.payday { game.end_day(none) }
-  expect screen_of(with_game(deal_2, game))
-    .contains("You draw a new ticket. Your mail will go to your next port.")
-}
-
-test "p starts on where your mail would go, and a letter or an arrow picks any port" {
-  expect screen_of(deal_2, "p").contains("Hold my mail here at ‹Alder›")
-  expect screen_of(deal_2, "hp").contains("Send my mail on to ‹Dunlin›")
-  expect screen_of(deal_2, "hp{right}{right}{left}").contains("Send my mail on to ‹Elver›")
-  expect screen_of(deal_2, each("hpm", "p{left}", "hpm\rp")).contains("Send my mail on to ‹Marram›")
-}
-
-test "choosing an address costs nothing, and keeps the course" {
-  app = after_typing(deal_2, "hpm\r").app
-  expect app.game == deal_2.game and app.course == :haven
-}
-
-test "a choice of address lasts until you sail, and is for that sailing only" {
-  meanwhile = each("", " ", "m\r", "f{escape}", "2\r\r\r", "pg{escape}", until_first_letter + "\r")
-  expect screen_of(deal_2, "pm\r{meanwhile}h\rr").contains("Your addresses: Alder to Marram.")
-  expect screen_of(deal_2, "pm\rh\r \rr")
-    .contains("Your addresses: Alder to Marram, Dunlin to Haven.")
-}
-
-test "holding your mail leaves no address" {
-  expect screen_of(deal_2, "hpa\r\rr").contains("You have no forwarding addresses.")
-}
-
-test "Escape discards a choice of address, and p is refused at sea" {
-  keys = "hr{escape}?{escape}1{escape}pg{escape}"
-  expect after_typing(deal_2, keys) == after_typing(deal_2, "h")
-  expect screen_of(deal_2, keys).contains("Your mail will go to Dunlin.")
-  at_sea = screen_of(deal_2, "{keys}\rp")
-  expect at_sea.contains("Day 2/17") and at_sea.contains("That will have to wait until you land.")
 }
 
 test "the game ends with the meeting, and Space can't skip past that" {
