@@ -7,7 +7,8 @@ import ./app { App, Mode, with_game }
 import ./chart { Port }
 import ./game { Game, with_you }
 import ./letters { last_day }
-import ./typing { render, smallest_window }
+import ./luck
+import ./typing { deal_2, render, screen_of, smallest_window }
 
 // Returns the same player, on the same day of some other deal. `elsewhere` keeps that deal's game.
 fn twin_of(app: App, edit elsewhere: Game) -> App {
@@ -95,4 +96,15 @@ test "nor do the last morning's letters, before the ending is shown" {
 
 test "nor does any other deal" (seed: u32) {
   expect not compare_screens(seed, smallest_window).is_empty()
+}
+
+test "two deals look alike until news comes, if only Robin's tickets differ" {
+  (you, robin) = luck.deal(2)
+  twin = List.filled_by(2000, index => index).first_where(seed => {
+    (other_you, other_robin) = luck.deal(u32(seed))
+    other_you == you and other_robin.tickets != robin.tickets
+  }) else panic("no deal is like it")
+
+  keys = each("", " ", "  ", "  r", "  ?", " g", "1h\r\r", "1h\r\r\r  ")
+  expect screen_of(App.new(u32(twin)), keys) == screen_of(deal_2, keys)
 }
