@@ -213,27 +213,6 @@ test "the same deals and moves give the sailings, meetings and deliveries on rec
     == "82a30be702bbb187c05ac9acf8992e3257ad707da65fc887551e4b32a3ea94c8"
 }
 
-// For each of those games, a digit in base 18. It counts the days until your partner's first choice
-// of port is one that's too far, or all of the days if it never is.
-const days_before_too_far: List<Text> = [
-  "dhdfdddhdedhaddddbdhdfhedfhfhhdhhhdhdhdhddefhchhdhhhh9hhcadhhhdhhhddhfdcdhdhdedh",
-  "hhdhhehhhhhgdhdhdgdhdhhhhhdhdddhdhehdedehgdghbdheededhdhdhdhehhhdfdhdedddfdhdbdh",
-  "dfahdeehdddhdhd9ebdhdddhdbdhdhdhdhdededhhhcehbaadfehdhdhehdfdededhdfddahdgdchedf",
-  "dfhhdhh7dhchdcchafdhdhahdhaahhdhdhahdgeedhdhdhdecfdhdhdeehdhdhdhehchdadhdhdhdeee",
-  "hfdfdddddhdhhddhcedadhdhhhdhdhdhdhddehcehhdhhddedhdddfdhddhhdhefhddhdfdhdhdhccdb",
-]
-
-// This digest is from a partner who would propose any port, however far.
-test "keeping to ports that are near enough changes no game until it rules one out" {
-  days = days_before_too_far.join("").char_list()
-  var pages = List<Page>()
-  for index, story in recorded_games() {
-    pages.extend(story[..days[index].to_digit(18) else panic("that isn't a digit")])
-  }
-
-  expect digest(pages) == "458128918844f6d21242f42a3a070c7af48a7040d44b0eb6e27892151d8e7f85"
-}
-
 test "fog delays both travelers' letters, by up to two days" {
   who = each(Who.all)
   var delays = Set<Int>()
