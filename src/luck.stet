@@ -61,10 +61,3 @@ fn hand(edit rng: random.Rng) -> List<Line> {
 fn pick<T: Copy>(edit rng: random.Rng, choices: [T]) -> T {
   rng.choice(choices) else panic("there was nothing to pick from")
 }
-
-test "neither can sail to the other's home at first" (seed: u32) {
-  (you, them) = deal(seed)
-  expect you.port() == them.sweethearts_home and them.port() == you.sweethearts_home
-  expect you.route_to(you.sweethearts_home) is none
-  expect them.route_to(them.sweethearts_home) is none
-}

@@ -40,3 +40,10 @@ test "each is dealt three tickets and seven cards, and they can reach a port in 
     port => [you, them].all(me => me.arrival(port, 1) is some(day) and day <= last_day)
   )
 }
+
+test "neither can sail to the other's home at first" (seed: u32) {
+  (you, them) = deal(seed)
+  expect you.port() == them.sweethearts_home and them.port() == you.sweethearts_home
+  expect you.route_to(you.sweethearts_home) is none
+  expect them.route_to(them.sweethearts_home) is none
+}
