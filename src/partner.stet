@@ -147,38 +147,38 @@ fn apology(me: Traveler, plan: Letter, today: Day) -> Draft? {
   Draft { card: :cancel, meeting: plan.meeting, to: me.belief().reply_port }
 }
 
+// A port that it could propose, with the days that each would take to sail there. The sweetheart
+// is taken to have every ticket, and to set out as soon as the letter lands.
+data Venue { port: Port, my_days: Int, their_days: Int, their_arrival: Int }
+
 fn proposal(me: Traveler, here: Port, today: Day) -> Draft? {
   reply_port = me.belief().reply_port
   mail_days = post.mail_days(here, reply_port)
-  choices = Port.all.filter(port => {
-    is_near_enough = today + mail_days + chart.distance(reply_port, port) <= last_day
-    is_near_enough and me.can_keep(Meeting { port, day: last_day }, today)
-  })
-
-  port = try choices.min_by(choice => drawbacks(me, choice, today))
-
-  // It's worth waiting for an answer only with tickets that could suit a different one.
-  has_alternative = choices.any(other => {
-    other != port and chart.distance(reply_port, other) <= chart.distance(reply_port, port)
-  })
-
-  preferred: [Card; 2] = if has_alternative { [:ask, :promise] } else { [:promise, :ask] }
-  card = try preferred.first_where(each_card => can_play(me, each_card, today))
-
-  answer_days = if card is :ask { 2 * mail_days } else { 0 }
-  my_arrival = today + answer_days + sailing_days(me, port)
-  their_arrival = today + mail_days + chart.distance(reply_port, port)
-  meeting = Meeting { port, day: day_with_slack(max(my_arrival, their_arrival)) }
-  Draft { card, meeting, to: reply_port }
+  venues = Port.all.filter_map(port => venue_at(me, port, reply_port, mail_days, today))
+  venue = try best_venue(me, venues, today)
+  card = try proposal_card(me, venue, venues, today)
+  day = proposal_day(venue, card, mail_days, today)
+  Draft { card, meeting: Meeting { port: venue.port, day }, to: reply_port }
 }
 
-// Ranks a port that the tickets reach, and the least is the best. The first proposal splits the
-// distance. Later ones go as far as they can, since the sweetheart's tickets may be spent by then.
-fn drawbacks(me: Traveler, port: Port, today: Day) -> (Bool, Int, Int) {
-  mine = sailing_days(me, port)
-  theirs = chart.distance(me.belief().reply_port, port)
-  if me.letters().is_empty() { return (false, max(mine, theirs), theirs) }
-  (has_fallen_through(me, port, today), theirs, mine)
+// Returns none unless both could be at this port by the last day.
+fn venue_at(me: Traveler, port: Port, reply_port: Port, mail_days: Int, today: Day) -> Venue? {
+  their_days = chart.distance(reply_port, port)
+  their_arrival = today + mail_days + their_days
+  if their_arrival > last_day { return none }
+  my_days = (try me.route_to(port)).days()
+  if today + my_days > last_day { return none }
+  Venue { port, my_days, their_days, their_arrival }
+}
+
+// The first proposal splits the distance. Later ones go as far as they can, since the sweetheart's
+// tickets may be spent by then, but a port that has fallen through comes last.
+fn best_venue(me: Traveler, venues: [Venue], today: Day) -> Venue? {
+  if me.letters().is_empty() {
+    venues.min_by(each => (max(each.my_days, each.their_days), each.their_days))
+  } else {
+    venues.min_by(each => (has_fallen_through(me, each.port, today), each.their_days, each.my_days))
+  }
 }
 
 // Whether the sweetheart has called off a meeting at this port, or never came to one proposed
@@ -190,8 +190,19 @@ fn has_fallen_through(me: Traveler, port: Port, today: Day) -> Bool {
     })
 }
 
-fn sailing_days(me: Traveler, port: Port) -> Int {
-  (me.route_to(port) else panic("a port that's out of reach was considered")).days()
+// It's worth waiting for an answer only with tickets that could suit a different one.
+fn proposal_card(me: Traveler, venue: Venue, venues: [Venue], today: Day) -> Card? {
+  has_alternative =
+    venues.any(other => other.port != venue.port and other.their_days <= venue.their_days)
+  preferred: [Card; 2] = if has_alternative { [:ask, :promise] } else { [:promise, :ask] }
+  preferred.first_where(card => can_play(me, card, today))
+}
+
+// For an ask, it allows for waiting in port until the answer comes.
+fn proposal_day(venue: Venue, card: Card, mail_days: Int, today: Day) -> Day {
+  answer_days = if card is :ask { 2 * mail_days } else { 0 }
+  my_arrival = today + answer_days + venue.my_days
+  day_with_slack(max(my_arrival, venue.their_arrival))
 }
 
 // No meeting can be later than the last sailing, so one near it gets less slack.
