@@ -1,5 +1,5 @@
-// The bottom of the screen during play, with your letters and your choice of address. Like the
-// board, it sees only your traveler.
+// Shows the plan, your letters, where you are and your choice of address. Like the board, it sees
+// only your traveler.
 import extra/term_ui as ui
 import extra/tui { Run, Style }
 import ./chart { Port }
@@ -11,12 +11,42 @@ import ./words
 
 // The rows between your hand and the list of keys.
 pub const usual_rows = 6
+const recent_letters = 3
 
 pub fn area(rows: Size = usual_rows, children: fn()) {
   ui.column(height: :fixed(rows), padding: (1, 0), children)
 }
 
-pub fn show_plan(you: Traveler, today: Day) {
+// Shows how things stand, when nothing else is on the desk.
+pub fn show_status(you: Traveler, today: Day, course: Port?, next_address: AddressChoice) {
+  show_plan(you, today)
+  show_list(you, recent_letters)
+  ui.spacer()
+
+  var runs: List<Run> = [Run { text: words.whereabouts(you, today), style: Style { bold: true } }]
+  if you.place is :ashore(_) {
+    runs.push(Run { text: " " + words.next_address(next_address) })
+  }
+
+  ui.styled_text(runs, wraps: false)
+  ui.label(match course {
+    some(port) => words.course(you, port, today)
+    none => "Press a port's first letter to plot a course, or 1, 2 or 3 to write."
+  })
+}
+
+// Lists every letter, and takes the chart's room to do it.
+pub fn show_postbag(you: Traveler, today: Day) {
+  ui.panel("Letters, with the most recently written first", height: :fill, padding: (1, 0), () => {
+    show_plan(you, today)
+    ui.text(words.addresses(you))
+    ui.text(words.partners_reach(you))
+    ui.label("")
+    show_list(you, you.letters().size)
+  })
+}
+
+fn show_plan(you: Traveler, today: Day) {
   plan = you.plan()
   var runs: List<Run> = [Run { text: words.plan_summary(plan, today), style: Style { bold: true } }]
   if plan is :standing(newest) {
@@ -27,7 +57,7 @@ pub fn show_plan(you: Traveler, today: Day) {
 }
 
 // Lists the `count` most recently written letters, with a heart beside the plan that stands.
-pub fn show_list(you: Traveler, count: Size) {
+fn show_list(you: Traveler, count: Size) {
   for letter in you.letters().sorted_by(letter => -letter.recency()).first_items(count) {
     is_plan = you.plan() == :standing(letter)
     columns = [

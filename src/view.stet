@@ -1,6 +1,6 @@
 // What each mode shows, and what each key does.
 import extra/term_ui as ui
-import extra/tui { Run, Style }
+import extra/tui { Style }
 import ./app { App, random_deal }
 import ./board
 import ./chart { Port }
@@ -15,8 +15,6 @@ import ./words
 
 const min_columns = 80
 const min_rows = 24
-
-const recent_letters = 3
 
 const time_per_replayed_day = 2s
 
@@ -82,66 +80,48 @@ fn helping(edit app: App) {
   if ui.is_pressed(:enter, help: "play") or ui.is_pressed(:escape) { app.mode = :sailing }
 }
 
-// A letter works in either case, and is listed in lower case.
-fn is_letter_pressed(letter: Char, help: Str = "") -> Bool {
-  ui.is_pressed(:char(letter.lower_ascii()), help: help)
-    or ui.is_pressed(:char(letter.upper_ascii()))
-}
-
-// Returns the port whose first letter was pressed.
-fn pressed_port() -> Port? {
-  Port.all.first_where(port => is_letter_pressed(Char(port.title[0])))
-}
-
 fn sailing(edit app: App) {
-  (you, today, course) = (app.game.you, app.game.today, app.course)
-  board.show(you, today, course)
-  desk.area(() => {
-    desk.show_plan(you, today)
-    desk.show_list(you, recent_letters)
-    ui.spacer()
-    var status: List<Run> = [
-      Run { text: words.whereabouts(you, today), style: Style { bold: true } },
-    ]
-    if you.port() is not none {
-      status.push(Run { text: " " + words.next_address(app.next_address()) })
-    }
+  (you, today) = (app.game.you, app.game.today)
+  board.show(you, today, app.course)
+  desk.area(() => desk.show_status(you, today, app.course, app.next_address()))
 
-    ui.styled_text(status, wraps: false)
-    ui.label(match course {
-      some(port) => words.course(you, port, today)
-      none => "Press a port's first letter to plot a course, or 1, 2 or 3 to write."
-    })
-  })
+  offer_travel(edit app)
+  offer_cards(edit app)
+  offer_address(edit app)
+  if is_letter_pressed('r', help: "letters") { app.mode = :postbag }
+  if ui.is_pressed(:char('?'), help: "rules") { app.mode = :help }
+}
 
-  is_ashore = you.port() is not none
+fn offer_travel(edit app: App) {
+  (here, course) = (app.game.you.port(), app.course)
+  is_ashore = here is not none
   if pressed_port() is some(port) { app.course = port }
   if course is some(port) {
-    if is_ashore and you.port() != port and ui.is_pressed(:enter, help: "sail") {
-      app.sail_toward(port)
-    }
-
+    if is_ashore and here != port and ui.is_pressed(:enter, help: "sail") { app.sail_toward(port) }
     if ui.is_pressed(:escape, help: "clear") { app.course = none }
   }
 
   if ui.is_pressed(:char(' '), help: if is_ashore { "wait a day" } else { "sail on" }) {
     app.end_day(none, course)
   }
+}
 
+fn offer_cards(edit app: App) {
   for card in Card.all {
     if ui.is_pressed(:char(board.card_key(card))) {
-      app.mode = :writing(Form.new(card, you, today, course))
+      app.mode = :writing(Form.new(card, app.game.you, app.game.today, app.course))
     }
   }
+}
 
+// At sea, p isn't listed, but pressing it says why it does nothing.
+fn offer_address(edit app: App) {
+  is_ashore = app.game.you.place is :ashore(_)
   if is_letter_pressed('p', help: if is_ashore { "mail" } else { "" }) {
-    here = you.port() else fail Refusal.at_sea
+    here = app.game.you.port() else fail Refusal.at_sea
     picked = if app.next_address() is :send_to(port) { port } else { here }
     app.mode = :choosing_address(picked)
   }
-
-  if is_letter_pressed('r', help: "letters") { app.mode = :postbag }
-  if ui.is_pressed(:char('?'), help: "rules") { app.mode = :help }
 }
 
 // Space doesn't close a letter, so that someone who's waiting out the days can't skip one.
@@ -193,16 +173,8 @@ fn choosing_address(edit app: App, picked: Port) {
 }
 
 fn postbag(edit app: App) {
-  (you, today) = (app.game.you, app.game.today)
-  board.heading(today)
-  ui.panel("Letters, with the most recently written first", height: :fill, padding: (1, 0), () => {
-    desk.show_plan(you, today)
-    ui.text(words.addresses(you))
-    ui.text(words.partners_reach(you))
-    ui.label("")
-    desk.show_list(you, you.letters().size)
-  })
-
+  board.heading(app.game.today)
+  desk.show_postbag(app.game.you, app.game.today)
   if ui.is_pressed(:escape, help: "back") or is_letter_pressed('r') { app.mode = :sailing }
 }
 
@@ -210,13 +182,13 @@ fn ended(edit app: App) {
   (you, today) = (app.game.you, app.game.today)
   ending = app.game.ending() else panic("the game hasn't ended")
   board.show(you, today, none)
-  desk.area(
-    () => ui.panel("The end of deal {app.game.seed}", height: :fill, padding: (1, 0), () => {
+  desk.area(() => {
+    ui.panel("The end of deal {app.game.seed}", height: :fill, padding: (1, 0), () => {
       ui.label(story.outcome(ending, today), style: Style { bold: true })
       ui.spacer()
       ui.label("Press Enter to see both journeys, and what each of you believed.")
     })
-  )
+  })
 
   if ui.is_pressed(:enter, help: "replay") { app.mode = :replay(0, true) }
   offer_new_game(edit app)
@@ -243,4 +215,15 @@ fn replaying(edit app: App, index: Size, is_playing: Bool) {
 fn offer_new_game(edit app: App) {
   if is_letter_pressed('n', help: "new deal") { app = App.new(random_deal()) }
   if is_letter_pressed('s', help: "same deal") { app = App.new(app.game.seed) }
+}
+
+// A letter works in either case, and is listed in lower case.
+fn is_letter_pressed(letter: Char, help: Str = "") -> Bool {
+  ui.is_pressed(:char(letter.lower_ascii()), help: help)
+    or ui.is_pressed(:char(letter.upper_ascii()))
+}
+
+// Returns the port whose first letter was pressed.
+fn pressed_port() -> Port? {
+  Port.all.first_where(port => is_letter_pressed(Char(port.title[0])))
 }
