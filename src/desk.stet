@@ -9,12 +9,17 @@ import ./sheet
 import ./traveler { AddressChoice, Traveler }
 import ./words
 
-// The rows between your hand and the list of keys.
-pub const usual_rows = 6
+const min_rows = 6
 const recent_letters = 3
 
-pub fn area(rows: Size = usual_rows, children: fn()) {
-  ui.column(height: :fixed(rows), padding: (1, 0), children)
+// The rows between your hand and the list of keys. If its children need more than `min_rows`, it
+// takes them from the chart.
+pub fn area(children: fn()) {
+  ui.row(height: :fit, padding: (1, 0), () => {
+    // term_ui has no minimum height, so this empty column holds the row open.
+    ui.column(width: :fixed(0), height: :fixed(min_rows), () => {})
+    ui.column(width: :fill, children)
+  })
 }
 
 // Shows how things stand, when nothing else is on the desk.

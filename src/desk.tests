@@ -1,10 +1,10 @@
-// Opening letters and listing them, by their keys.
+// Opening letters and listing them, by their keys, and the room that they take.
 import ./app { App, with_game }
 import ./game { Game, with_you }
 import ./letters { Card, Letter, Meeting }
 import ./samples { direct, letter_by }
 import ./traveler { Draft }
-import ./typing { Outcome, after_typing, deal_2, screen_of, until_first_letter }
+import ./typing { Outcome, after_typing, deal_2, played, screen_of, until_first_letter }
 
 test "a letter opens when it's collected, and no day passes until it's put away" {
   Outcome { app, screen, .. } = after_typing(deal_2, until_first_letter + "    ")
@@ -70,4 +70,19 @@ test "the list has room for every letter, an address for every ticket, and every
   expect screen.count(" → ") == 14 and screen.contains("Fulmar.")
   expect screen.contains("On day 7, Robin could reach Alder, Brine, Corra, Dunlin, Elver, Fulmar,")
   expect screen.contains("Gannet, Haven, Isola, Jasper, Kestrel, Lorne and Marram.")
+}
+
+// Counts the rows between the bottom edge of your hand and the list of keys.
+fn desk_rows(screen: Str) -> Int {
+  rows = screen.lines()
+  hand = rows.find_where(row => row.contains("╯╰")) else panic("{screen}")
+  rows.size - hand - 2
+}
+
+test "the desk has six rows, and takes one from the chart only when it needs to" {
+  keys = each("", "p", until_first_letter, until_first_letter + "\r3")
+  expect desk_rows(screen_of(deal_2, keys)) == 6
+  expect desk_rows(screen_of(deal_2, "1")) == 7
+  sent_on = screen_of(played(2, [(1, "h\r"), (3, "\r")], 8))
+  expect sent_on.contains("Sent on by") and desk_rows(sent_on) == 7
 }

@@ -128,11 +128,7 @@ fn offer_address(edit app: App) {
 fn reading(edit app: App, index: Size) {
   (you, today) = (app.game.you, app.game.today)
   board.show(you, today, none)
-
-  // The ports that sent a letter on take a row from the chart.
-  delivery = you.received[index]
-  rows = if delivery.sent_on_by.is_empty() { desk.usual_rows } else { desk.usual_rows + 1 }
-  desk.area(rows, () => desk.show_letter(you, delivery, today))
+  desk.area(() => desk.show_letter(you, you.received[index], today))
   if ui.is_pressed(:enter, help: "put the letter away") { app.read_from(index + 1) }
 }
 
@@ -140,10 +136,7 @@ fn writing(edit app: App, take start: Form) {
   (you, today) = (app.game.you, app.game.today)
   var letter = start
   board.show(you, today, letter.selected_port())
-
-  // Saying whether your partner could reach the meeting takes a row from the chart.
-  rows = if letter.draft.card is :cancel { desk.usual_rows } else { desk.usual_rows + 1 }
-  desk.area(rows, () => form.show(letter, you, today))
+  desk.area(() => form.show(letter, you, today))
 
   is_last = letter.blank is :destination
   if ui.is_pressed(:enter, help: if is_last { "mail it" } else { "next" }) {
