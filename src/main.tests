@@ -44,3 +44,12 @@ test "--deal chooses the deal" {
   Stdin.after(2s, "qy")
   expect main() == 0 and Stdout.out.contains("could you be at Gannet by day 13?")
 }
+
+test "the example in README.md wins deal 2" {
+  run_as_written()
+  Env.arguments = ["--deal", "2"]
+  Stdin.after(1s, ["\r", "1h\r\r\r", "\r \r", "    \r", " "].join(""))
+  Stdin.after(2s, "q")
+  expect main() == 0
+  expect Stdout.out.contains("There's Robin, on the quay at Haven! You meet on day 9.")
+}
