@@ -31,7 +31,7 @@ A letter key works in either case.
 
 Whoever sails leaves an address, and their mail is sent on to it. Yours is the port where your ship lands, unless you pick another with `p`. Picking the port that you're in holds your mail there.
 
-Each of Robin's letters tells which ports Robin could reach when writing it, and `r` shows them. Robin may have sailed since. Robin can't see your tickets either, and may propose a meeting that you can't make. A few deals can't be won at all, and the game doesn't tell you which.
+Each of Robin's letters tells which ports Robin could reach when writing it, and `r` shows them. Robin may have sailed since. Robin can't see your tickets either, and may propose a meeting that you can't make. The weather, or Robin's first moves, can spoil a deal whatever you do, and the game doesn't tell you so.
 
 ## What's proved
 These hold for every deal and every way of playing it. They don't cover the keys or the screen, and don't rule out a crash.
